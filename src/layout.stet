@@ -1,0 +1,44 @@
+// What anyone can see of a machine: its parts, their posted losses and the belts between them.
+
+// Each name begins with its own letter, which is all that a player has to type.
+const part_names: List<Text> = [
+  "Axle", "Bellows", "Cam", "Drum", "Eccentric", "Flywheel", "Governor", "Hub",
+  "Idler", "Jackshaft", "Kicker", "Lantern", "Mangle", "Noria", "Orrery", "Pulley",
+]
+
+pub const max_parts = 16
+
+// A part's position on the floor, counted row by row.
+pub type Part = Int where 0 <= it < max_parts
+pub type Watts = Int where 0 <= it
+pub type Loss = Int where 1 <= it <= 9
+
+// Power only ever goes from `from` to `to`. A caged belt can't be reached with the meter.
+pub data Belt { from: Part, to: Part, is_caged: Bool = false }
+
+// A belt is known by its index here, and to the player by that index plus one.
+pub data Layout { columns: Size, losses: List<Loss>, belts: List<Belt> }
+  where 1 <= columns <= losses.size <= max_parts,
+    every belt in belts { belt.from < losses.size and belt.to < losses.size }
+
+pub fn name(part: Part) -> Str { part_names[part] }
+
+pub fn Belt.touches(self, part: Part) -> Bool { @from == part or @to == part }
+
+// For each part, the fewest belts that lead from it to the goal, or none if there's no way.
+pub fn distances_to(goal: Part, belts: [Belt], part_count: Size) -> List<Int?> {
+  var distances: List<Int?> = List.filled(part_count, none), queue = Deque<Part>()
+  distances[goal] = 0
+  queue.push_back(goal)
+  while queue.pop_front() is some(part) {
+    distance = distances[part] else panic("a part gets its distance before it's queued")
+    for belt in belts {
+      if belt.to == part and distances[belt.from] is none {
+        distances[belt.from] = distance + 1
+        queue.push_back(belt.from)
+      }
+    }
+  }
+
+  distances
+}

@@ -1,0 +1,27 @@
+// hidden-plug [--level LEVEL] [--case N]
+import cli
+import random
+import ./blueprint { Level }
+import ./layout { name }
+
+// Find the part of a perpetual motion machine that's secretly wired to the wall.
+data Options {
+  level: Level = :normal,  // how large the machine is
+  case: u32?,              // play case N, in place of a random one
+}
+
+Options is cli.Cli { level as "-l --level", case as "-c --case N" }
+
+// Any u32 is a case, but one that's picked for the player should be easy to pass on.
+const highest_random_case = 99_999
+
+fn main() -> u8 {
+  options = cli.read<Options>("hidden-plug") catch e { return cli.report(e) }
+  number = options.case else u32(1 + Random.below(highest_random_case))
+  var rng = random.new(number)
+  for belt in blueprint.design(options.level, edit rng).belts {
+    Console.print("{name(belt.from)} drives {name(belt.to)}")
+  }
+
+  0
+}

@@ -1,0 +1,6 @@
+#!/bin/sh
+# Runs the built program, $PROGRAM, in an empty folder.
+set -e
+
+"$PROGRAM" --help | grep -q usage
+"$PROGRAM" --case 1 < /dev/null | grep -q Flywheel
