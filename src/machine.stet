@@ -1,0 +1,98 @@
+// A running machine, with the two things that the player can't see: the plug and each belt's power.
+import random { Rng }
+import ./layout { Belt, Layout, Part, Watts, distances_to }
+
+pub type Machine {
+  pub readonly layout: Layout,
+  pub readonly power: List<Watts>,
+  pub readonly plug: Part,
+}
+  claim @power.size == @layout.belts.size and @plug < @layout.losses.size
+  // Every honest part passes on what it receives, less its posted loss. The plugged one makes up
+  // all that the machine loses.
+  claim every part in 0..@layout.losses.size {
+    net_output(@layout.belts, @power, part) + @layout.losses[part]
+      == if part == @plug { @layout.losses.sum() } else { 0 }
+  }
+
+// What a part gives to its belts, less what it receives from them.
+pub spec fn net_output(belts: [Belt], power: [Watts], part: Int) -> Int {
+  range_list(0, belts.size).sum(index => output_on(belts, power, index, part))
+}
+
+pub spec fn output_on(belts: [Belt], power: [Watts], index: Int, part: Int) -> Int {
+  belt = belts.get(index) else return 0
+  watts: Int = power.get(index) else 0
+  (if belt.from == part { watts } else { 0 }) - (if belt.to == part { watts } else { 0 })
+}
+
+// The plug feeds each part its loss. More power then goes round in loops, which changes no part's
+// balance, but keeps every belt turning and stops a large reading from pointing at the plug.
+pub fn Machine.start(layout: Layout, plug: Part, edit rng: Rng) -> Machine {
+  require plug < layout.losses.size
+  claim result.layout == layout and result.plug == plug
+
+  var power: List<Watts> = List.filled(layout.belts.size, 0)
+  for fed, loss in layout.losses {
+    invariant power.size == layout.belts.size
+    invariant every part in 0..layout.losses.size {
+      net_output(layout.belts, power, part) + (if part < fed { layout.losses[part] } else { 0 })
+        == if part == plug { layout.losses[..fed].sum() } else { 0 }
+    }
+
+    send(layout, edit power, plug, fed, loss)
+  }
+
+  for index, belt in layout.belts {
+    invariant power.size == layout.belts.size
+    invariant every part in 0..layout.losses.size {
+      net_output(layout.belts, power, part) + layout.losses[part]
+        == if part == plug { layout.losses.sum() } else { 0 }
+    }
+
+    if power[index] > 0 { continue }
+    watts = rng.between(5, 40)
+    load(layout.belts, edit power, index, watts)
+    send(layout, edit power, belt.to, belt.from, watts)
+  }
+
+  Machine { layout, power, plug }
+}
+
+// Adds power to each belt on a shortest way from one part to another.
+fn send(layout: Layout, edit power: List<Watts>, from: Part, to: Part, watts: Watts) {
+  require power.size == layout.belts.size
+  claim power.size == layout.belts.size
+  claim every part in 0..layout.losses.size {
+    net_output(layout.belts, power, part) - net_output(layout.belts, old power, part)
+      == (if part == from { watts } else { 0 }) - (if part == to { watts } else { 0 })
+  }
+
+  distances = distances_to(to, layout.belts, layout.losses.size)
+  var at = from
+  while at != to {
+    invariant power.size == layout.belts.size
+    invariant every part in 0..layout.losses.size {
+      net_output(layout.belts, power, part) - net_output(layout.belts, old power, part)
+        == (if part == from { watts } else { 0 }) - (if part == at { watts } else { 0 })
+    }
+
+    distance = distances[at] else panic("power can get from every part to every other")
+    index = layout.belts.find_where(belt => belt.from == at and distances[belt.to] == distance - 1)
+      else panic("some belt leads a step nearer")
+    load(layout.belts, edit power, index, watts)
+    at = layout.belts[index].to
+  }
+}
+
+fn load(belts: [Belt], edit power: List<Watts>, index: Int, watts: Watts) {
+  require power.size == belts.size, 0 <= index < belts.size
+  claim power.size == belts.size
+  claim every part: Int {
+    net_output(belts, power, part) - net_output(belts, old power, part)
+      == (if part == belts[index].from { watts } else { 0 })
+        - (if part == belts[index].to { watts } else { 0 })
+  }
+
+  power[index] += watts
+}
