@@ -1,0 +1,114 @@
+// Totals the power that crosses a boundary, from posted losses and meter readings alone.
+part proofs/ledger
+
+import ./group { Group }
+import ./layout { Belt, Layout, Watts }
+import ./machine { Machine, net_output, output_on }
+
+// A reading for each belt, or none if it's unread.
+pub type Readings = [Watts?]
+
+// Where a boundary shows the plug to be.
+pub type Finding = inside | outside | undecided
+
+pub fn enters(belt: Belt, group: Group) -> Bool { group.has(belt.to) and not group.has(belt.from) }
+
+pub fn leaves(belt: Belt, group: Group) -> Bool { group.has(belt.from) and not group.has(belt.to) }
+
+// Whether every reading is what the machine's belt really carries.
+pub spec fn agrees(machine: Machine, readings: Readings) -> Bool {
+  readings.size == machine.power.size
+    and every index, reading in readings { reading is none or reading == machine.power[index] }
+}
+
+// All that goes into the group has been read, and it's less than what's known to come out or be
+// lost. An unread belt that leaves could only make that worse.
+pub spec fn is_overdrawn(layout: Layout, readings: Readings, group: Group) -> Bool {
+  (every index, belt in layout.belts {
+    if enters(belt, group) { readings.get(index) is some(some(_)) }
+  })
+    and lost_in(layout, group, layout.losses.size)
+        + read_out_of(layout, readings, group, layout.belts.size)
+      > 0
+}
+
+// The posted losses of those of the first `count` parts that are in the group.
+pub spec fn lost_in(layout: Layout, group: Group, count: Int) -> Int {
+  if count <= 0 or count > layout.losses.size { return 0 }
+  lost_in(layout, group, count - 1)
+    + if group.has(count - 1) { layout.losses[count - 1] } else { 0 }
+}
+
+// What the first `count` belts were read to carry out of the group, less what they carry in.
+pub spec fn read_out_of(layout: Layout, readings: Readings, group: Group, count: Int) -> Int {
+  if count <= 0 or count > layout.belts.size { return 0 }
+  watts: Int = if readings.get(count - 1) is some(some(read)) { read } else { 0 }
+  read_out_of(layout, readings, group, count - 1) + crossing(layout.belts[count - 1], group, watts)
+}
+
+pub spec fn crossing(belt: Belt, group: Group, watts: Int) -> Int {
+  if leaves(belt, group) { watts } else if enters(belt, group) { -watts } else { 0 }
+}
+
+pub fn losses_inside(layout: Layout, group: Group) -> Int {
+  claim result == lost_in(layout, group, layout.losses.size)
+
+  var total = 0
+  for part, loss in layout.losses {
+    invariant total == lost_in(layout, group, part)
+
+    if group.has(part) { total += loss }
+  }
+
+  total
+}
+
+// What the group gives out and loses, less what it takes in. Unread belts count for nothing.
+pub fn unexplained(layout: Layout, readings: Readings, group: Group) -> Int {
+  require readings.size == layout.belts.size
+  claim result
+    == lost_in(layout, group, layout.losses.size)
+      + read_out_of(layout, readings, group, layout.belts.size)
+
+  var total = 0
+  for index, belt in layout.belts {
+    invariant total == read_out_of(layout, readings, group, index)
+
+    watts = readings[index] else continue
+    if leaves(belt, group) { total += watts }
+    if enters(belt, group) { total -= watts }
+  }
+
+  total + losses_inside(layout, group)
+}
+
+pub fn holds_plug(layout: Layout, readings: Readings, group: Group) -> Bool {
+  require readings.size == layout.belts.size
+  claim result == is_overdrawn(layout, readings, group)
+
+  for index, belt in layout.belts {
+    if readings[index] is none and enters(belt, group) { return false }
+  }
+
+  unexplained(layout, readings, group) > 0
+}
+
+// There's just one plug, so a group is clear when the rest of the machine holds it.
+pub fn finding(layout: Layout, readings: Readings, group: Group) -> Finding {
+  require readings.size == layout.belts.size
+
+  // A boundary never blames a group of honest parts, or clears the cheat.
+  claim every machine: Machine {
+    if machine.layout == layout and agrees(machine, readings) {
+      (result != :inside or group.has(machine.plug))
+        and (result != :outside or not group.has(machine.plug))
+    }
+  } by {
+    overdrawn_group_has_plug(machine, readings, group)
+    overdrawn_group_has_plug(machine, readings, Group.whole(layout.losses.size).without(group))
+  }
+
+  rest = Group.whole(layout.losses.size).without(group)
+  if holds_plug(layout, readings, group) { return :inside }
+  if holds_plug(layout, readings, rest) { :outside } else { :undecided }
+}

@@ -1,0 +1,64 @@
+// Why a boundary can be trusted. Adding up the balances of a group's parts cancels every belt
+// that's inside it, and leaves just the belts that cross its boundary.
+part of ledger
+
+pub proof fn overdrawn_group_has_plug(machine: Machine, readings: Readings, group: Group) {
+  claim if agrees(machine, readings) and is_overdrawn(machine.layout, readings, group) {
+    group.has(machine.plug)
+  }
+
+  if agrees(machine, readings)
+      and is_overdrawn(machine.layout, readings, group)
+      and not group.has(machine.plug) {
+    honest_parts_balance(machine, group, machine.layout.losses.size)
+    readings_understate(machine, readings, group, machine.layout.belts.size)
+  }
+}
+
+// What the group's share of the first `parts` parts gives to the first `belts` belts, net.
+spec fn group_output(machine: Machine, group: Group, parts: Int, belts: Int) -> Int {
+  if parts <= 0 { return 0 }
+  own = range_list(0, belts)
+    .sum(index => output_on(machine.layout.belts, machine.power, index, parts - 1))
+  group_output(machine, group, parts - 1, belts) + if group.has(parts - 1) { own } else { 0 }
+}
+
+proof fn honest_parts_balance(machine: Machine, group: Group, parts: Int) {
+  require not group.has(machine.plug), 0 <= parts <= machine.layout.losses.size
+  claim group_output(machine, group, parts, machine.layout.belts.size)
+      + lost_in(machine.layout, group, parts)
+    == 0
+
+  if parts > 0 { honest_parts_balance(machine, group, parts - 1) }
+}
+
+// One more belt adds its power at the end that drives it, and takes it away at the other.
+proof fn one_more_belt(machine: Machine, group: Group, parts: Int, index: Int) {
+  require 0 <= parts, 0 <= index < machine.layout.belts.size
+
+  spec belt = machine.layout.belts[index]
+  claim group_output(machine, group, parts, index + 1) - group_output(machine, group, parts, index)
+    == (if belt.from < parts and group.has(belt.from) { machine.power[index] } else { 0 })
+      - (if belt.to < parts and group.has(belt.to) { machine.power[index] } else { 0 })
+
+  if parts > 0 { one_more_belt(machine, group, parts - 1, index) }
+}
+
+proof fn no_belts(machine: Machine, group: Group, parts: Int) {
+  claim group_output(machine, group, parts, 0) == 0
+}
+
+// If all that enters has been read, the unread belts can only add to the group's output.
+proof fn readings_understate(machine: Machine, readings: Readings, group: Group, belts: Int) {
+  require agrees(machine, readings), is_overdrawn(machine.layout, readings, group)
+  require 0 <= belts <= machine.layout.belts.size
+  claim read_out_of(machine.layout, readings, group, belts)
+    <= group_output(machine, group, machine.layout.losses.size, belts)
+
+  if belts == 0 {
+    no_belts(machine, group, machine.layout.losses.size)
+  } else {
+    readings_understate(machine, readings, group, belts - 1)
+    one_more_belt(machine, group, machine.layout.losses.size, belts - 1)
+  }
+}
