@@ -32,8 +32,12 @@ pub fn Group.without(self, other: Group) -> Group {
 }
 
 pub fn Group.parts(self) -> List<Part> {
+  claim every part: Part { result.has(part) == @has(part) }
+
   var parts = List<Part>()
   for part in 0..max_parts {
+    invariant every other: Part { parts.has(other) == (other < part and @has(other)) }
+
     if @has(part) { parts.push(part) }
   }
 

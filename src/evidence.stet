@@ -1,0 +1,78 @@
+// Works out what a set of readings proves, by trying every boundary that could be drawn. Nothing
+// here knows where the plug is.
+import ./group { Group, group_count }
+import ./layout { Layout, Part }
+import ./ledger { Readings, agrees, holds_plug, is_overdrawn, overdrawn_group_has_plug }
+import ./machine { Machine }
+
+// Some boundary that leaves the part out is known to hold the plug.
+pub spec fn is_cleared(layout: Layout, readings: Readings, part: Int) -> Bool {
+  any group: Group {
+    group.bits < group_count(layout.losses.size)
+      and is_overdrawn(layout, readings, group)
+      and not group.has(part)
+  }
+}
+
+fn groups_holding_plug(layout: Layout, readings: Readings) -> List<Group> {
+  require readings.size == layout.belts.size
+  claim every group: Group {
+    result.has(group)
+      == (group.bits < group_count(layout.losses.size) and is_overdrawn(layout, readings, group))
+  }
+
+  var groups = List<Group>()
+  for bits in 0..group_count(layout.losses.size) {
+    invariant every group: Group {
+      groups.has(group) == (group.bits < bits and is_overdrawn(layout, readings, group))
+    }
+
+    candidate = Group { bits: u16(bits) }
+    if holds_plug(layout, readings, candidate) { groups.push(candidate) }
+  }
+
+  groups
+}
+
+// The parts that the readings don't clear.
+pub fn suspects(layout: Layout, readings: Readings) -> List<Part> {
+  require readings.size == layout.belts.size
+  claim every part: Part {
+    result.has(part) == (part < layout.losses.size and not is_cleared(layout, readings, part))
+  }
+
+  // No machine that could give these readings has its plug anywhere else.
+  claim every machine: Machine {
+    if machine.layout == layout and agrees(machine, readings) { result.has(machine.plug) }
+  } by {
+    plug_is_never_cleared(machine, readings)
+  }
+
+  groups = groups_holding_plug(layout, readings)
+  Group.whole(layout.losses.size).parts().filter(part => groups.all(group => group.has(part)))
+}
+
+proof fn plug_is_never_cleared(machine: Machine, readings: Readings) {
+  claim if agrees(machine, readings) { not is_cleared(machine.layout, readings, machine.plug) }
+
+  prove every group: Group {
+    if agrees(machine, readings) and is_overdrawn(machine.layout, readings, group) {
+      group.has(machine.plug)
+    }
+  } by {
+    overdrawn_group_has_plug(machine, readings, group)
+  }
+}
+
+// A few boundaries that each hold the plug, and between them clear all that the readings can.
+pub fn argument(layout: Layout, readings: Readings) -> List<Group> {
+  var chosen = List<Group>(), uncleared = Group.whole(layout.losses.size)
+  for group in groups_holding_plug(layout, readings).sorted_by(each_group => each_group.size()) {
+    newly_cleared = uncleared.without(group)
+    if newly_cleared.size() == 0 { continue }
+    chosen.push(group)
+    uncleared = uncleared.without(newly_cleared)
+  }
+
+  chosen
+}
