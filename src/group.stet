@@ -23,6 +23,10 @@ pub fn Group.has(self, part: Int) -> Bool { 0 <= part < max_parts and (@bits >> 
 
 pub fn Group.size(self) -> Int { @bits.count_ones() }
 
+pub fn Group.contains(self, other: Group) -> Bool { other.bits & ~@bits == 0 }
+
+pub fn Group.union(self, other: Group) -> Group { Group { bits: @bits | other.bits } }
+
 pub fn Group.without(self, other: Group) -> Group {
   claim every part in 0..max_parts {
     result.has(part) == (@has(part) and not other.has(part))

@@ -15,6 +15,8 @@ pub fn enters(belt: Belt, group: Group) -> Bool { group.has(belt.to) and not gro
 
 pub fn leaves(belt: Belt, group: Group) -> Bool { group.has(belt.from) and not group.has(belt.to) }
 
+pub fn crosses(belt: Belt, group: Group) -> Bool { group.has(belt.from) != group.has(belt.to) }
+
 // Whether every reading is what the machine's belt really carries.
 pub spec fn agrees(machine: Machine, readings: Readings) -> Bool {
   readings.size == machine.power.size
