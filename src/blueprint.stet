@@ -2,10 +2,11 @@
 import random { Rng }
 import ./layout { Belt, Layout, Loss, Part, distances_to }
 
-pub table Level | columns: Size | rows: Size | belts: Size | cages: Size {
-  easy          | 3             | 3          | 11          | 1
-  normal        | 4             | 3          | 15          | 2
-  hard          | 4             | 4          | 21          | 3
+// `spare_readings` are allowed on top of those that the best plan may need.
+pub table Level | columns: Size | rows: Size | belts: Size | cages: Size | spare_readings: Size {
+  easy          | 3             | 3          | 11          | 1           | 1
+  normal        | 4             | 3          | 15          | 2           | 1
+  hard          | 4             | 4          | 21          | 3           | 0
 }
 
 // Power can get from every part to every other, so the machine could run from a plug in any of

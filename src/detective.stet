@@ -34,11 +34,7 @@ pub fn best_lead(layout: Layout, readings: Readings) -> Lead? {
   cut = best else panic("a caged belt hides the plug, which no case allows")
   other_half = scene.without(cut.half)
   boundary = if other_half.size() < cut.half.size() { other_half } else { cut.half }
-  var belts = List<Int>()
-  for index, belt in layout.belts {
-    if readings[index] is none and crosses(belt, boundary) { belts.push(index) }
-  }
-
+  belts = layout.belts_where((index, belt) => readings[index] is none and crosses(belt, boundary))
   Lead { boundary, belts, worst_case: cut.worst_case }
 }
 

@@ -52,6 +52,20 @@ pub fn suspects(layout: Layout, readings: Readings) -> List<Part> {
   Group.whole(layout.losses.size).parts().filter(part => groups.all(group => group.has(part)))
 }
 
+// Whether the readings clear every part but the accused.
+pub fn convicts(layout: Layout, readings: Readings, accused: Part) -> Bool {
+  require readings.size == layout.belts.size
+  claim result
+    == every part in 0..layout.losses.size { part == accused or is_cleared(layout, readings, part) }
+
+  // An honest part is never convicted.
+  claim every machine: Machine {
+    if result and machine.layout == layout and agrees(machine, readings) { machine.plug == accused }
+  }
+
+  suspects(layout, readings).all(part => part == accused)
+}
+
 proof fn plug_is_never_cleared(machine: Machine, readings: Readings) {
   claim if agrees(machine, readings) { not is_cleared(machine.layout, readings, machine.plug) }
 

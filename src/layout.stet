@@ -25,6 +25,20 @@ pub fn name(part: Part) -> Str { part_names[part] }
 
 pub fn Belt.touches(self, part: Part) -> Bool { @from == part or @to == part }
 
+// The indexes of the belts that pass the test.
+pub fn Layout.belts_where(self, is_wanted: fn(Int, Belt) -> Bool) -> List<Int> {
+  var indexes = List<Int>()
+  for index, belt in @belts {
+    if is_wanted(index, belt) { indexes.push(index) }
+  }
+
+  indexes
+}
+
+pub fn Layout.can_reach(self, index: Int) -> Bool {
+  @belts.get(index) is some(belt) and not belt.is_caged
+}
+
 // For each part, the fewest belts that lead from it to the goal, or none if there's no way.
 pub fn distances_to(goal: Part, belts: [Belt], part_count: Size) -> List<Int?> {
   var distances: List<Int?> = List.filled(part_count, none), queue = Deque<Part>()

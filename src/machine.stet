@@ -59,6 +59,16 @@ pub fn Machine.start(layout: Layout, plug: Part, edit rng: Rng) -> Machine {
   Machine { layout, power, plug }
 }
 
+// What the meter would show on these belts.
+pub fn Machine.meter(self, belts: [Int]) -> List<Watts?> {
+  claim result.size == @power.size
+  claim every index, reading in result {
+    if belts.has(index) { reading == @power[index] } else { reading is none }
+  }
+
+  List.filled_by(@power.size, index => if belts.has(index) { some(@power[index]) } else { none })
+}
+
 // Adds power to each belt on a shortest way from one part to another.
 fn send(layout: Layout, edit power: List<Watts>, from: Part, to: Part, watts: Watts) {
   require power.size == layout.belts.size

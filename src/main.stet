@@ -1,8 +1,8 @@
 // hidden-plug [--level LEVEL] [--case N]
 import cli
-import random
 import ./blueprint { Level }
 import ./layout { name }
+import ./mystery { Mystery }
 
 // Find the part of a perpetual motion machine that's secretly wired to the wall.
 data Options {
@@ -18,8 +18,9 @@ const highest_random_case = 99_999
 fn main() -> u8 {
   options = cli.read<Options>("hidden-plug") catch e { return cli.report(e) }
   number = options.case else u32(1 + Random.below(highest_random_case))
-  var rng = random.new(number)
-  for belt in blueprint.design(options.level, edit rng).belts {
+  mystery = Mystery.new(options.level, number)
+  Console.print("You have {mystery.allowance} readings.")
+  for belt in mystery.machine.layout.belts {
     Console.print("{name(belt.from)} drives {name(belt.to)}")
   }
 

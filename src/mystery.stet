@@ -1,0 +1,54 @@
+// Sets a case: a machine, and an allowance of readings that's enough to expose it.
+import random { Rng }
+import ./blueprint { Level }
+import ./detective { best_lead }
+import ./evidence { convicts }
+import ./layout { Layout }
+import ./machine { Machine }
+
+// `solution` lists the belts that the detective read, in order.
+pub type Mystery {
+  pub readonly machine: Machine,
+  pub readonly allowance: Size,
+  pub readonly solution: List<Int>,
+}
+
+pub fn Mystery.new(level: Level, number: u32) -> Mystery {
+  claim is_winnable(result.machine, result.allowance, result.solution)
+
+  var rng = random.stream(number, Int(level))
+  layout = blueprint.design(level, edit rng)
+
+  // The allowance is settled before the plug is placed, so it gives nothing away.
+  opening = best_lead(layout, List.filled(layout.belts.size, none))
+    else panic("with no readings, every part is a suspect")
+  allowance = opening.worst_case + level.spare_readings
+
+  machine = hide_plug(layout, edit rng)
+  solution = investigate(machine)
+  if not is_winnable(machine, allowance, solution) { panic("the detective's plan always works") }
+  Mystery { machine, allowance, solution }
+}
+
+fn is_winnable(machine: Machine, allowance: Int, solution: [Int]) -> Bool {
+  solution.size <= allowance
+    and solution.all(index => machine.layout.can_reach(index))
+    and convicts(machine.layout, machine.meter(solution), machine.plug)
+}
+
+// Tries again if a caged belt would make the case impossible to prove. That can only happen at a
+// part that touches a cage, and some parts don't.
+fn hide_plug(layout: Layout, edit rng: Rng) -> Machine {
+  reachable = layout.belts_where((_, belt) => not belt.is_caged)
+  loop {
+    plug = rng.below(layout.losses.size)
+    machine = Machine.start(layout, plug, edit rng)
+    if convicts(layout, machine.meter(reachable), plug) { return machine }
+  }
+}
+
+fn investigate(machine: Machine) -> List<Int> {
+  var belts = List<Int>()
+  while best_lead(machine.layout, machine.meter(belts)) is some(lead) { belts += lead.belts }
+  belts
+}
