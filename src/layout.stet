@@ -26,9 +26,17 @@ pub fn name(part: Part) -> Str { part_names[part] }
 pub fn Belt.touches(self, part: Part) -> Bool { @from == part or @to == part }
 
 // The indexes of the belts that pass the test.
-pub fn Layout.belts_where(self, is_wanted: fn(Int, Belt) -> Bool) -> List<Int> {
+pub fn Layout.belts_where(self, is_wanted: pure fn(Int, Belt) -> Bool) -> List<Int> {
+  claim every index: Int {
+    result.has(index) == (0 <= index < @belts.size and is_wanted(index, @belts[index]))
+  }
+
   var indexes = List<Int>()
   for index, belt in @belts {
+    invariant every done: Int {
+      indexes.has(done) == (0 <= done < index and is_wanted(done, @belts[done]))
+    }
+
     if is_wanted(index, belt) { indexes.push(index) }
   }
 

@@ -1,0 +1,92 @@
+// The rules of play: spending readings, drawing boundaries and making the accusation.
+import ./evidence { convicts, is_cleared }
+import ./group { Group }
+import ./layout { Part, Watts }
+import ./ledger { agrees }
+import ./mystery { Mystery }
+import ./notebook { Notebook }
+
+// The mystery is private, and only comes out in a ruling.
+pub type Game { mystery: Mystery, pub readonly notebook: Notebook }
+  claim @notebook.layout == @mystery.machine.layout and @notebook.allowance == @mystery.allowance
+  // The meter tells the truth.
+  claim agrees(@mystery.machine, @notebook.readings)
+  // It's never used more than is allowed, or on a caged belt.
+  claim @notebook.readings.count(reading => reading is not none) <= @mystery.allowance
+  claim every index, reading in @notebook.readings {
+    reading is none or @notebook.layout.can_reach(index)
+  }
+
+// Each holds a belt's index, apart from `too_few_readings`.
+pub type Refusal = out_of_reach(Int) | never_read(Int) | too_few_readings(needed: Int, left: Int)
+
+pub type Verdict = proved | right_but_unproved | wrong
+
+pub data Ruling { verdict: Verdict, accused: Part, evidence: List<Watts?>, mystery: Mystery }
+
+pub fn Game.new(mystery: Mystery) -> Game {
+  layout = mystery.machine.layout
+  readings: List<Watts?> = List.filled(layout.belts.size, none)
+  Game { mystery, notebook: Notebook { layout, allowance: mystery.allowance, readings } }
+}
+
+// Reads all of the belts or none. A belt is only ever paid for once.
+pub fn Game.read(edit self, belts: [Int]) {
+  claim if fails { identical(self, old self) }
+  claim if succeeds {
+    every index, reading in @notebook.readings {
+      (reading is not none) == (belts.has(index) or (old @notebook.readings)[index] is not none)
+    }
+  }
+
+  if belts.first_where(index => not @notebook.layout.can_reach(index)) is some(index) {
+    fail Refusal.out_of_reach(index)
+  }
+
+  readings = @mystery.machine.meter(@notebook.belts_read() + belts)
+  total = readings.count(reading => reading is not none)
+  if total > @notebook.allowance {
+    fail Refusal.too_few_readings(total - @notebook.readings_taken(), @notebook.readings_left())
+  }
+
+  @notebook.readings = readings
+}
+
+pub fn Game.draw(edit self, boundary: Group) { @notebook.boundaries.push_unique(boundary) }
+
+pub fn Game.accuse(self, accused: Part, cited: [Int]) -> Ruling {
+  // Only readings that were taken can be cited, and only those that are cited count.
+  claim succeeds == every index in cited { @notebook.readings.get(index) is some(some(_)) }
+  claim if succeeds {
+    result.evidence.size == @notebook.readings.size and every index, reading in result.evidence {
+      if cited.has(index) { reading == @notebook.readings[index] } else { reading is none }
+    }
+  }
+
+  // It's proved exactly when they clear every other part.
+  claim if succeeds {
+    (result.verdict == :proved) == every part in 0..@notebook.layout.losses.size {
+      part == accused or is_cleared(@notebook.layout, result.evidence, part)
+    }
+  }
+
+  // An honest part is never convicted, and the cheat is never called honest.
+  claim if succeeds {
+    (result.verdict == :wrong) == (accused != @mystery.machine.plug)
+  }
+
+  for index in cited {
+    if @notebook.readings.get(index) is not some(some(_)) { fail Refusal.never_read(index) }
+  }
+
+  evidence = @mystery.machine.meter(cited)
+  verdict: Verdict = if convicts(@notebook.layout, evidence, accused) {
+    :proved
+  } else if accused == @mystery.machine.plug {
+    :right_but_unproved
+  } else {
+    :wrong
+  }
+
+  Ruling { verdict, accused, evidence, mystery: @mystery }
+}

@@ -1,0 +1,40 @@
+// All that the player knows. Everything that's shown before the accusation is made from this, so it
+// can't give the plug away.
+import ./group { Group }
+import ./layout { Layout, Watts }
+import ./ledger { Finding }
+
+pub data Notebook {
+  layout: Layout,
+  allowance: Size,
+  readings: List<Watts?>,
+  boundaries: List<Group> = [],
+}
+
+pub fn Notebook.readings_taken(self) -> Int { @readings.count(reading => reading is not none) }
+
+pub fn Notebook.readings_left(self) -> Int { @allowance - @readings_taken() }
+
+pub fn Notebook.belts_read(self) -> List<Int> {
+  @layout.belts_where((index, _) => @readings[index] is not none)
+}
+
+pub fn Notebook.finding(self, boundary: Group) -> Finding {
+  ledger.finding(@layout, @readings, boundary)
+}
+
+// The parts that none of the player's own boundaries has cleared. The readings may clear more, but
+// finding the boundary that shows it is the game.
+pub fn Notebook.suspects(self) -> Group {
+  whole = Group.whole(@layout.losses.size)
+  var suspects = whole
+  for boundary in @boundaries {
+    match @finding(boundary) {
+      :inside => suspects = suspects.without(whole.without(boundary))
+      :outside => suspects = suspects.without(boundary)
+      :undecided => {}
+    }
+  }
+
+  suspects
+}
