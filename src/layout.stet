@@ -23,6 +23,8 @@ pub data Layout { columns: Size, losses: List<Loss>, belts: List<Belt> }
 
 pub fn name(part: Part) -> Str { part_names[part] }
 
+pub fn letter(part: Part) -> Str { name(part)[..1] }
+
 pub fn Belt.touches(self, part: Part) -> Bool { @from == part or @to == part }
 
 // The indexes of the belts that pass the test.

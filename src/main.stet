@@ -1,7 +1,8 @@
 // hidden-plug [--level LEVEL] [--case N]
 import cli
 import ./blueprint { Level }
-import ./layout { name }
+import ./drawing
+import ./game { Game }
 import ./mystery { Mystery }
 
 // Find the part of a perpetual motion machine that's secretly wired to the wall.
@@ -18,11 +19,8 @@ const highest_random_case = 99_999
 fn main() -> u8 {
   options = cli.read<Options>("hidden-plug") catch e { return cli.report(e) }
   number = options.case else u32(1 + Random.below(highest_random_case))
-  mystery = Mystery.new(options.level, number)
-  Console.print("You have {mystery.allowance} readings.")
-  for belt in mystery.machine.layout.belts {
-    Console.print("{name(belt.from)} drives {name(belt.to)}")
-  }
+  game = Game.new(Mystery.new(options.level, number))
+  Console.print(drawing.draw_notebook(game.notebook))
 
   0
 }
