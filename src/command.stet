@@ -1,0 +1,80 @@
+// Turns a line that the player typed into a command.
+import ./group { Group }
+import ./layout { Layout, Part, letter, name }
+
+// Belts are given by their indexes.
+pub type Command =
+  | read(List<Int>)
+  | boundary(Group)
+  | accuse(Part, Citation)
+  | map
+  | notes
+  | help
+  | quit
+
+pub type Citation = every_reading | belts(List<Int>)
+
+pub type Mistake = unknown_command | no_such_part(Text) | no_such_belt(Text) | usage(Verb)
+
+// Quitting and accusing end the game, so they have to be spelled out.
+pub table Verb | short: Str? | usage: Str {
+  read         | "r"         | "read BELT..."
+  boundary     | "b"         | "boundary PART..."
+  accuse       | none        | "accuse PART BELT..."
+  map          | "m"         | "map"
+  notes        | "n"         | "notes"
+  help         | "?"         | "help"
+  quit         | none        | "quit"
+}
+
+// Returns none for a blank line.
+pub fn parse(line: Str, layout: Layout) -> Command? {
+  tidied = line.lower_ascii().replace(",", " ")
+  words = tidied.words().list()
+  first = try words.first()
+  verb = Verb.all.first_where(known => known.name == first or known.short == first)
+    else fail Mistake.unknown_command
+  operands = words[1..]
+  match (verb, operands) {
+    (:read, [_, ..]) => :read(parse_belts(operands, layout))
+    (:boundary, ["all"]) => :boundary(Group.whole(layout.losses.size))
+    (:boundary, [_, ..]) =>
+      :boundary(Group.of(operands.flat_map(word => parse_parts(word, layout))))
+    (:accuse, [part, "all"]) => :accuse(parse_part(part, layout), :every_reading)
+    (:accuse, [part, _, ..]) =>
+      :accuse(parse_part(part, layout), :belts(parse_belts(operands[1..], layout)))
+    (:map, []) => :map
+    (:notes, []) => :notes
+    (:help, _) => :help
+    (:quit, []) => :quit
+    else => fail Mistake.usage(verb)
+  }
+}
+
+// The belts come back in order, once each.
+fn parse_belts(words: [Str], layout: Layout) -> List<Int> {
+  var indexes = List<Int>()
+  for word in words {
+    number = word.to_int() else fail Mistake.no_such_belt(word)
+    if not 1 <= number <= layout.belts.size { fail Mistake.no_such_belt(word) }
+    indexes.push_unique(number - 1)
+  }
+
+  indexes.sorted()
+}
+
+fn find_part(word: Str, layout: Layout) -> Part? {
+  Group.whole(layout.losses.size).parts().first_where(part => {
+    word.equals_no_case_ascii(letter(part)) or word.equals_no_case_ascii(name(part))
+  })
+}
+
+fn parse_part(word: Str, layout: Layout) -> Part {
+  find_part(word, layout) else fail Mistake.no_such_part(word)
+}
+
+// A word is a part's name if it can be, and otherwise a run of letters, as in "abef".
+fn parse_parts(word: Str, layout: Layout) -> List<Part> {
+  if find_part(word, layout) is some(part) { return [part] }
+  word.char_list().map(char => find_part("{char}", layout) else fail Mistake.no_such_part(word))
+}

@@ -1,0 +1,39 @@
+import ./samples { sample_layout }
+
+fn parsed(line: Str) -> Command? { parse(line, sample_layout()) }
+
+test parsed {
+  ""                   => none
+  " \t,"               => none
+  "read 3"             => :read([2])
+  "R 7, 1 7"           => :read([0, 6])
+  "boundary A b"       => :boundary(Group.of([0, 1]))
+  "b fab Drum"         => :boundary(Group.of([0, 1, 3, 5]))
+  "b cam"              => :boundary(Group.of([2]))
+  "b all"              => :boundary(Group.whole(6))
+  "accuse Bellows 3,1" => :accuse(1, :belts([0, 2]))
+  "accuse f all"       => :accuse(5, :every_reading)
+  "m"                  => :map
+  "notes"              => :notes
+  "help read"          => :help
+  "QUIT"               => :quit
+}
+
+test "a belt has to be one on the map" {
+  word = each("0", "8", "-1", "a", "1.5", "99999999999999999999")
+  expect parsed("read 1 {word}") fails Mistake.no_such_belt(word)
+  expect parsed("accuse a {word}") fails Mistake.no_such_belt(word)
+}
+
+test "a part has to be one on the map" {
+  word = each("g", "governor", "abg", "1", "é")
+  expect parsed("boundary a {word}") fails Mistake.no_such_part(word)
+  expect parsed("accuse {word} 1") fails Mistake.no_such_part(word)
+}
+
+test "a slip doesn't end the game" {
+  expect parsed(each("a b 1", "q", "dance")) fails :unknown_command
+  expect parsed(each("accuse", "accuse b")) fails :usage(:accuse)
+  expect parsed("accuse ab 1") fails :no_such_part(_)
+  expect parsed("quit now") fails :usage(:quit)
+}
