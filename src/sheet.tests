@@ -1,0 +1,41 @@
+import ./layout { Part }
+import ./samples { sample_layout, sample_readings }
+
+fn sample_sheet(parts: [Part], belts: [Int]) -> Text {
+  write_up(sample_layout(), sample_readings(belts), Group.of(parts))
+}
+
+test "a closed boundary lists its belts and balances" {
+  expect sample_sheet([2, 5], [3, 5, 7]) == """
+    Boundary around C F
+      in    belt 3, B to C       16 W
+      out   belt 7, F to E        7 W
+      lost  as posted             9 W
+      out + lost - in             0 W
+    The books balance. The plug is outside.
+    """
+}
+
+test "an open boundary says which belts are missing" {
+  expect sample_sheet([1], [1]) == """
+    Boundary around B
+      in    belt 1, A to B        9 W
+      out   belt 3, B to C     unread
+      out   belt 4, B to E      caged
+      lost  as posted             2 W
+      out + lost - in, so far    -7 W
+    Undecided. A cage keeps the books open, but you could: read 3
+    """
+}
+
+fn conclusion(parts: [Part], belts: [Int]) -> Text {
+  sample_sheet(parts, belts).lines().last() else panic("a sheet has lines")
+}
+
+test conclusion {
+  [0, 1, 3, 4], [3, 7] => "21 W come from nowhere. The plug is inside."
+  [1], [1, 3]          => "At least 9 W come from nowhere, whatever else goes out. The plug is inside."
+  [4], [6, 7]          => "At most 12 W come from nowhere, but the plug supplies 21 W. It's outside."
+  [2, 5], []           => "Undecided. To close the books: read 3 7"
+  [1, 2], [1, 5]       => "At least 9 W come from nowhere, whatever else goes out. The plug is inside."
+}
