@@ -20,7 +20,7 @@ pub type Mistake = unknown_command | no_such_part(Text) | no_such_belt(Text) | u
 pub table Verb | short: Str? | usage: Str {
   read         | "r"         | "read BELT..."
   boundary     | "b"         | "boundary PART..."
-  accuse       | none        | "accuse PART BELT..."
+  accuse       | none        | "accuse PART BELT..., or accuse PART all"
   map          | "m"         | "map"
   notes        | "n"         | "notes"
   help         | "?"         | "help"

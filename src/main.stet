@@ -1,9 +1,10 @@
 // hidden-plug [--level LEVEL] [--case N]
 import cli
+import io
 import ./blueprint { Level }
-import ./drawing
 import ./game { Game }
 import ./mystery { Mystery }
+import ./session
 
 // Find the part of a perpetual motion machine that's secretly wired to the wall.
 data Options {
@@ -16,11 +17,25 @@ Options is cli.Cli { level as "-l --level", case as "-c --case N" }
 // Any u32 is a case, but one that's picked for the player should be easy to pass on.
 const highest_random_case = 99_999
 
+// Plays until the accusation, `quit` or the end of the input.
+fn play(level: Level, number: u32) {
+  var game = Game.new(Mystery.new(level, number))
+  Console.print("FIND THE HIDDEN PLUG: case {number}, {level.name}\n")
+  Console.print("{session.opening(game.notebook)}\n")
+
+  var input = io.stdin()
+  while input.read_line() is some(line) {
+    reply = session.respond(edit game, line.utf8_lossy()) else continue
+    Console.print("{reply.text}\n")
+    if reply.ends_game { break }
+  }
+
+  Console.print("To play this case again: --level {level.name} --case {number}")
+}
+
 fn main() -> u8 {
   options = cli.read<Options>("hidden-plug") catch e { return cli.report(e) }
   number = options.case else u32(1 + Random.below(highest_random_case))
-  game = Game.new(Mystery.new(options.level, number))
-  Console.print(drawing.draw_notebook(game.notebook))
-
+  play(options.level, number) catch e { return io.report(1, "hidden-plug: {e}") }
   0
 }

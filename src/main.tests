@@ -1,5 +1,5 @@
 // These tests run the real main on a simulated machine.
-import server/scenarios { run_command }
+import server/scenarios { becomes_true, run_command, start_command }
 
 fn with_tool(scene: fn()) { scenarios.run(main, autostart: false, scene) }
 
@@ -16,5 +16,49 @@ test "a wrong option is refused" with scenarios {
   with_tool(() => {
     result = run_command(each("--level absurd", "--case -1", "--case 4294967296", "extra"))
     expect result.exit_code == 2 and result.stdout == ""
+  })
+}
+
+test "a game ends at the accusation, whatever the verdict" with scenarios {
+  with_tool(() => {
+    (accusation, verdict) = each(
+      ("accuse D 4 6", "\nPROVED."),
+      ("accuse drum all", "\nPROVED."),
+      ("accuse D 4", "\nNOT PROVED."),
+      ("accuse C all", "\nWRONG."),
+    )
+    result = run_command("--case 7", input: "read 4 6\r\n\nboundary D\n{accusation}\nread 1\n")
+    expect result.exit_code == 0 and result.stderr == ""
+    expect result.stdout.contains(verdict) and not result.stdout.contains("Meter on belt 1,")
+    expect result.stdout.ends_with("To play this case again: --level normal --case 7\n")
+  })
+}
+
+test "leaving doesn't spoil the case" with scenarios {
+  with_tool(() => {
+    result = run_command("--case 7", input: each("", "map", "quit\naccuse d all\n"))
+    expect result.exit_code == 0 and not result.stdout.contains("PLUGGED")
+  })
+}
+
+test "each line is answered before the next is typed" with scenarios {
+  with_tool(() => {
+    process = start_command("--case 7")
+    expect becomes_true(1s, () => process.stdout().contains("Readings left: 8 of 8."))
+    process.type_bytes([0xff, '\n'])
+    expect becomes_true(1s, () => process.stdout().contains("That's not a command."))
+    process.type_text("read 4\n")
+    expect becomes_true(1s, () => process.stdout().contains("Meter on belt 4, D to C: 71 W\n"))
+    process.type_text("quit\n")
+    expect process.wait_for_exit(1s) == 0
+  })
+}
+
+test "a random case can be played again by its number" with scenarios {
+  with_tool(() => {
+    first = run_command("--level easy")
+    (_, some(options)) =
+      first.stdout.cut_text("To play this case again: ") else panic("it's printed")
+    expect run_command(options.trim()) == first
   })
 }

@@ -1,0 +1,158 @@
+// Answers the player's lines, one at a time.
+import printf
+import ./command { Citation, Command, Mistake }
+import ./drawing { draw_notebook }
+import ./ending
+import ./game { Game, Refusal }
+import ./group { Group }
+import ./layout { Layout, Part, letter }
+import ./notebook { Notebook }
+import ./sheet { belt_label, letters, write_up }
+
+pub data Reply { text: Text, ends_game: Bool = false }
+
+const commands = """
+  read 3 7         meter these belts, for one reading each
+  boundary A B E   total the power around these parts, for free
+  accuse E 3 7     name the cheat and cite your readings (or: accuse E all)
+  map, notes       look at the machine, or at your readings and boundaries
+  help, quit
+  """
+
+const advice = """
+  Belts carry power the way that they point, and never backward. An honest part
+  gives out exactly what it takes in, less its posted loss. So does a group of
+  honest parts, and only the belts that cross its boundary matter:
+
+    out + lost - in = 0
+
+  If that comes to more than 0, the plug is inside. Look for a boundary that few
+  belts cross, read them, and then split whichever side holds the plug. You can
+  draw a boundary first, to see which belts it needs.
+
+  You get one accusation. It's proved only if the readings that you cite clear
+  every other part. You always start with enough readings to do that.
+
+  For short, type r, b, m or n, and run letters together: b abe
+  """
+
+pub fn opening(notebook: Notebook) -> Text {
+  """
+    "It runs forever," says the inventor, "on nothing at all!" Yet by the posted
+    figures it loses {notebook.layout.losses.sum()} W. One part is wired to the wall, and every other passes
+    on what it receives, less its loss. Your meter is good for {notebook.allowance} readings, and
+    can't reach a caged belt. Find the cheat, and prove it.
+
+    {draw_notebook(notebook)}
+
+    {commands}
+
+    {status(notebook)}
+    """
+}
+
+// Returns none for a blank line.
+pub fn respond(edit game: Game, line: Str) -> Reply? {
+  typed = command.parse(line, game.notebook.layout) catch mistake {
+    return Reply { text: explain_mistake(mistake, game.notebook.layout) }
+  }
+
+  obey(edit game, try typed) catch refusal { Reply { text: explain_refusal(refusal) } }
+}
+
+fn obey(edit game: Game, typed: Command) -> Reply {
+  match typed {
+    :read(belts) => Reply { text: read(edit game, belts) }
+    :boundary(group) => Reply { text: draw_boundary(edit game, group) }
+    :accuse(part, citation) => Reply { text: accuse(game, part, citation), ends_game: true }
+    :map => Reply { text: "{draw_notebook(game.notebook)}\n{status(game.notebook)}" }
+    :notes => Reply { text: notes(game.notebook) }
+    :help => Reply { text: "{commands}\n\n{advice}" }
+    :quit => Reply { text: "You pack up your meter. The wheels keep turning.", ends_game: true }
+  }
+}
+
+// Also writes up each boundary that the new readings decide.
+fn read(edit game: Game, belts: [Int]) -> Text {
+  before = game.notebook
+  game.read(belts)
+  after = game.notebook
+  var lines = belts.map(index => {
+    reading_line(after, index) + if before.readings[index] is none { "" } else { " (already read)" }
+  })
+
+  for boundary in after.boundaries {
+    if after.finding(boundary) != before.finding(boundary) {
+      lines.push(write_up(after.layout, after.readings, boundary))
+    }
+  }
+
+  lines.push(status(after))
+  lines.join("\n")
+}
+
+fn draw_boundary(edit game: Game, group: Group) -> Text {
+  game.draw(group)
+  "{write_up(game.notebook.layout, game.notebook.readings, group)}\n{status(game.notebook)}"
+}
+
+fn accuse(game: Game, part: Part, citation: Citation) -> Text {
+  cited = match citation {
+    :every_reading => game.notebook.belts_read()
+    :belts(belts) => belts
+  }
+
+  ending.announce(game.accuse(part, cited), game.notebook.readings_taken())
+}
+
+fn notes(notebook: Notebook) -> Text {
+  var lines = notebook.belts_read().map(index => reading_line(notebook, index))
+  for boundary in notebook.boundaries {
+    finding = match notebook.finding(boundary) {
+      :inside => "holds the plug"
+      :outside => "clear"
+      :undecided => "undecided"
+    }
+
+    lines.push("Boundary around {letters(boundary)}: {finding}")
+  }
+
+  lines.push(status(notebook))
+  lines.join("\n")
+}
+
+fn reading_line(notebook: Notebook, index: Int) -> Text {
+  watts = notebook.readings[index] else panic("only belts that were read are listed")
+  "Meter on {belt_label(notebook.layout, index)}: {watts} W"
+}
+
+fn status(notebook: Notebook) -> Text {
+  left = "Readings left: {notebook.readings_left()} of {notebook.allowance}."
+  suspects = notebook.suspects()
+  if suspects.size() == 1 { return "{left} Only {letters(suspects)} is left to accuse." }
+  "{left} Suspects: {letters(suspects)}"
+}
+
+fn explain_mistake(mistake: Mistake, layout: Layout) -> Text {
+  match mistake {
+    :unknown_command => "That's not a command. Try: help"
+    :no_such_part(word) =>
+      "There's no part {quoted(word)}. They go from A to {letter(layout.losses.size - 1)}."
+    :no_such_belt(word) => "There's no belt {quoted(word)}. They go from 1 to {layout.belts.size}."
+    :usage(verb) => "Write it like this: {verb.usage}"
+  }
+}
+
+fn quoted(word: Str) -> Text { "\"{printf.replace_control_chars(word)}\"" }
+
+fn explain_refusal(refusal: Refusal) -> Text {
+  match refusal {
+    :out_of_reach(index) =>
+      "Belt {index + 1} is caged, out of your meter's reach. Nothing was read."
+    :never_read(index) =>
+      "You haven't read belt {index + 1}, so you can't cite it. Nobody was accused."
+    :too_few_readings(_, 0) => "Your meter is spent. You can still draw boundaries, and accuse."
+    :too_few_readings(needed, left) =>
+      "That takes {needed} readings, and you have {left}. Nothing was read."
+  }
+}

@@ -1,0 +1,66 @@
+import ./mystery { Mystery }
+
+// In this case the plug is in the Drum, belts 9 and 12 are caged, and there are 8 readings.
+fn new_game() -> Game { Game.new(Mystery.new(:normal, 7)) }
+
+fn say(edit game: Game, line: Str) -> Text {
+  reply = respond(edit game, line) else panic("the line isn't blank")
+  expect not reply.ends_game
+  expect reply.text.lines().all(printed => printed.size < 80)
+  reply.text
+}
+
+table Slip   | line: Str              | answer: Str {
+  gibberish  | "xyzzy"                | "That's not a command. Try: help"
+  bare_verb  | "read"                 | "Write it like this: read BELT..."
+  wrong_belt | "read 1 16"            | "There's no belt \"16\". They go from 1 to 15."
+  wrong_part | "b am"                 | "There's no part \"am\". They go from A to L."
+  escape     | "b \u{1b}[2j"          | "There's no part \"\u{fffd}[2j\". They go from A to L."
+  caged      | "read 1 9"             | "Belt 9 is caged, out of your meter's reach. Nothing was read."
+  greedy     | "r 1 2 3 4 5 6 7 8 10" | "That takes 9 readings, and you have 8. Nothing was read."
+  bluff      | "accuse d 4"           | "You haven't read belt 4, so you can't cite it. Nobody was accused."
+}
+
+test "a slip is explained, and costs nothing" {
+  slip = each(Slip.all)
+  var game = new_game()
+  expect say(edit game, slip.line) == slip.answer
+  expect game.notebook == new_game().notebook
+}
+
+test "a reading writes up the boundaries that it decides, and no others" {
+  var game = new_game()
+  _ = say(edit game, "b cd")
+  _ = say(edit game, "b ab")
+  expect not say(edit game, "r 3").contains("Boundary")
+  expect say(edit game, "r 3 5 6") == """
+    Meter on belt 3, C to B: 72 W (already read)
+    Meter on belt 5, G to C: 6 W
+    Meter on belt 6, H to D: 21 W
+    Boundary around C D
+      in    belt 5, G to C        6 W
+      in    belt 6, H to D       21 W
+      out   belt 3, C to B       72 W
+      lost  as posted            10 W
+      out + lost - in            55 W
+    55 W come from nowhere. The plug is inside.
+    Readings left: 5 of 8. Suspects: C D
+    """
+  expect say(edit game, "notes") == """
+    Meter on belt 3, C to B: 72 W
+    Meter on belt 5, G to C: 6 W
+    Meter on belt 6, H to D: 21 W
+    Boundary around C D: holds the plug
+    Boundary around A B: undecided
+    Readings left: 5 of 8. Suspects: C D
+    """
+  expect say(edit game, "map").count("cleared") == 10
+}
+
+test "play goes on once the meter is spent" {
+  var game = new_game()
+  _ = say(edit game, "r 1 2 3 4 5 6 7 8")
+  expect say(edit game, "r 10").starts_with("Your meter is spent.")
+  expect say(edit game, "b d").ends_with("is left to accuse.")
+  expect say(edit game, "help").contains("out + lost - in = 0")
+}
