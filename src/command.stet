@@ -9,6 +9,7 @@ pub type Command =
   | accuse(Part, Citation)
   | map
   | notes
+  | hint
   | help
   | quit
 
@@ -23,6 +24,7 @@ pub table Verb | short: Str? | usage: Str {
   accuse       | none        | "accuse PART BELT..., or accuse PART all"
   map          | "m"         | "map"
   notes        | "n"         | "notes"
+  hint         | none        | "hint"
   help         | "?"         | "help"
   quit         | none        | "quit"
 }
@@ -45,6 +47,7 @@ pub fn parse(line: Str, layout: Layout) -> Command? {
       :accuse(parse_part(part, layout), :belts(parse_belts(operands[1..], layout)))
     (:map, []) => :map
     (:notes, []) => :notes
+    (:hint, []) => :hint
     (:help, _) => :help
     (:quit, []) => :quit
     else => fail Mistake.usage(verb)

@@ -5,6 +5,7 @@ import ./drawing { draw_notebook }
 import ./ending
 import ./game { Game, Refusal }
 import ./group { Group }
+import ./hint { hint }
 import ./layout { Layout, Part, letter }
 import ./notebook { Notebook }
 import ./sheet { belt_label, letters, write_up }
@@ -16,7 +17,7 @@ const commands = """
   boundary A B E   total the power around these parts, for free
   accuse E 3 7     name the cheat and cite your readings (or: accuse E all)
   map, notes       look at the machine, or at your readings and boundaries
-  help, quit
+  hint, help, quit
   """
 
 const advice = """
@@ -67,6 +68,7 @@ fn obey(edit game: Game, typed: Command) -> Reply {
     :accuse(part, citation) => Reply { text: accuse(game, part, citation), ends_game: true }
     :map => Reply { text: "{draw_notebook(game.notebook)}\n{status(game.notebook)}" }
     :notes => Reply { text: notes(game.notebook) }
+    :hint => Reply { text: hint(game.notebook) }
     :help => Reply { text: "{commands}\n\n{advice}" }
     :quit => Reply { text: "You pack up your meter. The wheels keep turning.", ends_game: true }
   }

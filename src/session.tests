@@ -1,3 +1,4 @@
+import ./blueprint { Level }
 import ./mystery { Mystery }
 
 // In this case the plug is in the Drum, belts 9 and 12 are caged, and there are 8 readings.
@@ -63,4 +64,44 @@ test "play goes on once the meter is spent" {
   expect say(edit game, "r 10").starts_with("Your meter is spent.")
   expect say(edit game, "b d").ends_with("is left to accuse.")
   expect say(edit game, "help").contains("out + lost - in = 0")
+}
+
+// Each turn takes a reading, clears a part or ends the game, so it can't go on for long.
+test "a player who types just what the hints say always proves the case" (
+  level: Level,
+  number: u32,
+) {
+  set_time_limit(120s)
+  var game = Game.new(Mystery.new(level, number))
+  for _ in 0..2 * game.notebook.layout.losses.size {
+    suggestion = say(edit game, "hint")
+    expect not suggestion.contains("luck")
+    for line in suggestion.lines()[1..] {
+      reply = respond(edit game, line) else panic("the line isn't blank")
+      if reply.ends_game {
+        expect reply.text.contains("\nPROVED.")
+        return
+      }
+    }
+  }
+
+  panic("the hints went round in circles")
+}
+
+test "a hint points out a boundary that's been paid for but not drawn" {
+  var game = new_game()
+  _ = say(edit game, "r 4 6")
+  expect say(edit game, "hint") == "Your readings show more than you've totaled. Try:\n  boundary D"
+  _ = say(edit game, "b d")
+  expect say(edit game, "hint") == "You have all that you need:\n  accuse D all"
+}
+
+test "a hint admits it when readings have been wasted" {
+  var game = new_game()
+  _ = say(edit game, "r 1 2 7 8 13 14")
+  _ = say(edit game, "b bcdghkl")
+  expect say(edit game, "hint").starts_with("The surest way may take 5 readings, and you have 2.")
+  _ = say(edit game, "r 3 15")
+  _ = say(edit game, "b cdghk")
+  expect say(edit game, "hint").starts_with("I see no sure way")
 }
