@@ -19,4 +19,20 @@
    without a lucky guess.
 5. I never get more readings than my allowance, or one from a caged belt. A mistyped or repeated
    request costs me nothing.
-6. Until I accuse, only my readings tell me where the plug is.
+6. Until I accuse, nothing that I'm shown depends on where the plug is, apart from my readings.
+
+## Other rules
+- A run plays one case. A level and a case number, from 0 to 4,294,967,295, always give the same one.
+- The allowance is the worst case of the best plan that halves the floor by closed boundaries, plus one
+  spare reading on easy and normal. It depends on the map alone. A clever player can need fewer.
+- Every belt carries some power, but the verdict allows that an unread one might carry 0 W.
+- A request for several belts is granted whole or not at all. A belt that was read is free to read again.
+- The map and the list of suspects only cross off what the player's own boundaries clear. The verdict
+  tries every boundary, drawn or not.
+- A boundary is kept, and is written up again when a reading decides it.
+- An accusation that cites an unread belt, or has nothing after the part, is refused, and play goes on.
+- Hints are free, and use only what the player knows.
+- A part can be named by its letter or its name, in either case. In a boundary, letters can be run
+  together, but a name comes first, so `cam` is the Cam. `boundary all` is the whole machine.
+- Any accusation reveals the plug and every belt's power. `quit` and the end of input reveal nothing.
+- The exit code is 0 whatever the verdict, 1 if input can't be read and 2 for a wrong option.
