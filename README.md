@@ -38,7 +38,8 @@ The boundary comes out like this:
 - Power balances exactly at every part but the plugged one, which makes up all of the losses.
 - The readings in your notebook are true. They never exceed the allowance or include a caged belt,
   and a request for readings that's refused changes nothing.
-- A boundary's total is right, and its finding never blames a group of honest parts or clears the cheat.
+- Once every belt across a boundary is read, its total is exactly 0 W, or the plug's whole power if
+  the plug is inside. Read or not, a boundary never blames a group of honest parts or clears the cheat.
 - You can cite just the readings that you took. An accusation is proved exactly when those that you
   cite clear every other part, by some boundary that leaves the part out and gives more than it gets.
 - An honest part is never convicted, and an accusation of the cheat is never called wrong.

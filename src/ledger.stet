@@ -34,6 +34,13 @@ pub spec fn is_overdrawn(layout: Layout, readings: Readings, group: Group) -> Bo
       > 0
 }
 
+// Every belt with just one end in the group has been read.
+pub spec fn is_closed(layout: Layout, readings: Readings, group: Group) -> Bool {
+  every index, belt in layout.belts {
+    group.has(belt.from) == group.has(belt.to) or readings.get(index) is some(some(_))
+  }
+}
+
 // The posted losses of those of the first `count` parts that are in the group.
 pub spec fn lost_in(layout: Layout, group: Group, count: Int) -> Int {
   if count <= 0 or count > layout.losses.size { return 0 }
@@ -71,6 +78,17 @@ pub fn unexplained(layout: Layout, readings: Readings, group: Group) -> Int {
   claim result
     == lost_in(layout, group, layout.losses.size)
       + read_out_of(layout, readings, group, layout.belts.size)
+
+  // Closed books balance exactly, or else show all of the plug's power.
+  claim every machine: Machine {
+    if machine.layout == layout
+        and agrees(machine, readings)
+        and is_closed(layout, readings, group) {
+      result == if group.has(machine.plug) { layout.losses.sum() } else { 0 }
+    }
+  } by {
+    closed_books_are_exact(machine, readings, group)
+  }
 
   var total = 0
   for index, belt in layout.belts {

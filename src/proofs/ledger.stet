@@ -10,8 +10,22 @@ pub proof fn overdrawn_group_has_plug(machine: Machine, readings: Readings, grou
   if agrees(machine, readings)
       and is_overdrawn(machine.layout, readings, group)
       and not group.has(machine.plug) {
-    honest_parts_balance(machine, group, machine.layout.losses.size)
+    parts_balance(machine, group, machine.layout.losses.size)
     readings_understate(machine, readings, group, machine.layout.belts.size)
+  }
+}
+
+proof fn closed_books_are_exact(machine: Machine, readings: Readings, group: Group) {
+  spec layout = machine.layout
+  claim if agrees(machine, readings) and is_closed(layout, readings, group) {
+    lost_in(layout, group, layout.losses.size)
+        + read_out_of(layout, readings, group, layout.belts.size)
+      == if group.has(machine.plug) { layout.losses.sum() } else { 0 }
+  }
+
+  if agrees(machine, readings) and is_closed(layout, readings, group) {
+    parts_balance(machine, group, layout.losses.size)
+    readings_are_complete(machine, readings, group, layout.belts.size)
   }
 }
 
@@ -23,13 +37,17 @@ spec fn group_output(machine: Machine, group: Group, parts: Int, belts: Int) -> 
   group_output(machine, group, parts - 1, belts) + if group.has(parts - 1) { own } else { 0 }
 }
 
-proof fn honest_parts_balance(machine: Machine, group: Group, parts: Int) {
-  require not group.has(machine.plug), 0 <= parts <= machine.layout.losses.size
+proof fn parts_balance(machine: Machine, group: Group, parts: Int) {
+  require 0 <= parts <= machine.layout.losses.size
   claim group_output(machine, group, parts, machine.layout.belts.size)
       + lost_in(machine.layout, group, parts)
-    == 0
+    == if machine.plug < parts and group.has(machine.plug) {
+      machine.layout.losses.sum()
+    } else {
+      0
+    }
 
-  if parts > 0 { honest_parts_balance(machine, group, parts - 1) }
+  if parts > 0 { parts_balance(machine, group, parts - 1) }
 }
 
 // One more belt adds its power at the end that drives it, and takes it away at the other.
@@ -59,6 +77,20 @@ proof fn readings_understate(machine: Machine, readings: Readings, group: Group,
     no_belts(machine, group, machine.layout.losses.size)
   } else {
     readings_understate(machine, readings, group, belts - 1)
+    one_more_belt(machine, group, machine.layout.losses.size, belts - 1)
+  }
+}
+
+proof fn readings_are_complete(machine: Machine, readings: Readings, group: Group, belts: Int) {
+  require agrees(machine, readings), is_closed(machine.layout, readings, group)
+  require 0 <= belts <= machine.layout.belts.size
+  claim read_out_of(machine.layout, readings, group, belts)
+    == group_output(machine, group, machine.layout.losses.size, belts)
+
+  if belts == 0 {
+    no_belts(machine, group, machine.layout.losses.size)
+  } else {
+    readings_are_complete(machine, readings, group, belts - 1)
     one_more_belt(machine, group, machine.layout.losses.size, belts - 1)
   }
 }
