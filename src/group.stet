@@ -40,8 +40,6 @@ pub fn Group.parts(self) -> List<Part> {
 
   var parts = List<Part>()
   for part in 0..max_parts {
-    invariant every other: Part { parts.has(other) == (other < part and @has(other)) }
-
     if @has(part) { parts.push(part) }
   }
 

@@ -64,8 +64,6 @@ pub fn losses_inside(layout: Layout, group: Group) -> Int {
 
   var total = 0
   for part, loss in layout.losses {
-    invariant total == lost_in(layout, group, part)
-
     if group.has(part) { total += loss }
   }
 
@@ -92,8 +90,6 @@ pub fn unexplained(layout: Layout, readings: Readings, group: Group) -> Int {
 
   var total = 0
   for index, belt in layout.belts {
-    invariant total == read_out_of(layout, readings, group, index)
-
     watts = readings[index] else continue
     if leaves(belt, group) { total += watts }
     if enters(belt, group) { total -= watts }
@@ -125,7 +121,6 @@ pub fn finding(layout: Layout, readings: Readings, group: Group) -> Finding {
     }
   } by {
     overdrawn_group_has_plug(machine, readings, group)
-    overdrawn_group_has_plug(machine, readings, Group.whole(layout.losses.size).without(group))
   }
 
   rest = Group.whole(layout.losses.size).without(group)

@@ -34,7 +34,6 @@ pub fn Machine.start(layout: Layout, plug: Part, edit rng: Rng) -> Machine {
 
   var power: List<Watts> = List.filled(layout.belts.size, 0)
   for fed, loss in layout.losses {
-    invariant power.size == layout.belts.size
     invariant every part in 0..layout.losses.size {
       net_output(layout.belts, power, part) + (if part < fed { layout.losses[part] } else { 0 })
         == if part == plug { layout.losses[..fed].sum() } else { 0 }
@@ -44,7 +43,7 @@ pub fn Machine.start(layout: Layout, plug: Part, edit rng: Rng) -> Machine {
   }
 
   for index, belt in layout.belts {
-    invariant power.size == layout.belts.size
+    // The books are already right, and a loop leaves them so.
     invariant every part in 0..layout.losses.size {
       net_output(layout.belts, power, part) + layout.losses[part]
         == if part == plug { layout.losses.sum() } else { 0 }
@@ -81,7 +80,6 @@ fn send(layout: Layout, edit power: List<Watts>, from: Part, to: Part, watts: Wa
   distances = distances_to(to, layout.belts, layout.losses.size)
   var at = from
   while at != to {
-    invariant power.size == layout.belts.size
     invariant every part in 0..layout.losses.size {
       net_output(layout.belts, power, part) - net_output(layout.belts, old power, part)
         == (if part == from { watts } else { 0 }) - (if part == at { watts } else { 0 })

@@ -62,10 +62,6 @@ proof fn one_more_belt(machine: Machine, group: Group, parts: Int, index: Int) {
   if parts > 0 { one_more_belt(machine, group, parts - 1, index) }
 }
 
-proof fn no_belts(machine: Machine, group: Group, parts: Int) {
-  claim group_output(machine, group, parts, 0) == 0
-}
-
 // If all that enters has been read, the unread belts can only add to the group's output.
 proof fn readings_understate(machine: Machine, readings: Readings, group: Group, belts: Int) {
   require agrees(machine, readings), is_overdrawn(machine.layout, readings, group)
@@ -73,9 +69,7 @@ proof fn readings_understate(machine: Machine, readings: Readings, group: Group,
   claim read_out_of(machine.layout, readings, group, belts)
     <= group_output(machine, group, machine.layout.losses.size, belts)
 
-  if belts == 0 {
-    no_belts(machine, group, machine.layout.losses.size)
-  } else {
+  if belts > 0 {
     readings_understate(machine, readings, group, belts - 1)
     one_more_belt(machine, group, machine.layout.losses.size, belts - 1)
   }
@@ -87,9 +81,7 @@ proof fn readings_are_complete(machine: Machine, readings: Readings, group: Grou
   claim read_out_of(machine.layout, readings, group, belts)
     == group_output(machine, group, machine.layout.losses.size, belts)
 
-  if belts == 0 {
-    no_belts(machine, group, machine.layout.losses.size)
-  } else {
+  if belts > 0 {
     readings_are_complete(machine, readings, group, belts - 1)
     one_more_belt(machine, group, machine.layout.losses.size, belts - 1)
   }
