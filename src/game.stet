@@ -24,7 +24,21 @@ pub type Verdict = proved | right_but_unproved | wrong
 
 pub data Ruling { verdict: Verdict, accused: Part, evidence: List<Watts?>, mystery: Mystery }
 
+// Each belt exists and has no cage, and the allowance covers them and the earlier readings, with no
+// belt counted twice.
+spec fn is_within_rules(notebook: Notebook, belts: [Int]) -> Bool {
+  (every index in belts {
+    notebook.layout.belts.get(index) is some(belt) and not belt.is_caged
+  })
+    and range_list(0, notebook.readings.size)
+        .count(index => belts.has(index) or notebook.readings.get(index) is some(some(_)))
+      <= notebook.allowance
+}
+
 pub fn Game.new(mystery: Mystery) -> Game {
+  claim identical(result.mystery, mystery) and result.notebook.boundaries.is_empty()
+  claim every reading in result.notebook.readings { reading is none }
+
   layout = mystery.machine.layout
   readings: List<Watts?> = List.filled(layout.belts.size, none)
   Game { mystery, notebook: Notebook { layout, allowance: mystery.allowance, readings } }
@@ -32,7 +46,10 @@ pub fn Game.new(mystery: Mystery) -> Game {
 
 // Reads all of the belts or none. A belt is only ever paid for once.
 pub fn Game.read(edit self, belts: [Int]) {
+  // A request is granted exactly when it's within the rules.
+  claim succeeds == is_within_rules(old @notebook, belts)
   claim if fails { identical(self, old self) }
+  claim identical(@mystery, old @mystery) and @notebook.boundaries == old @notebook.boundaries
   claim if succeeds {
     every index, reading in @notebook.readings {
       (reading is not none) == (belts.has(index) or (old @notebook.readings)[index] is not none)
@@ -52,7 +69,15 @@ pub fn Game.read(edit self, belts: [Int]) {
   @notebook.readings = readings
 }
 
-pub fn Game.draw(edit self, boundary: Group) { @notebook.boundaries.push_unique(boundary) }
+pub fn Game.draw(edit self, boundary: Group) {
+  // A boundary is free, and is kept.
+  claim identical(@mystery, old @mystery) and @notebook.readings == old @notebook.readings
+  claim every group: Group {
+    @notebook.boundaries.has(group) == (group == boundary or (old @notebook.boundaries).has(group))
+  }
+
+  @notebook.boundaries.push_unique(boundary)
+}
 
 pub fn Game.accuse(self, accused: Part, cited: [Int]) -> Ruling {
   // Only readings that were taken can be cited, and only those that are cited count.

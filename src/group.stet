@@ -17,7 +17,13 @@ pub fn group_count(part_count: Size) -> Int {
   1 << part_count
 }
 
-pub fn Group.whole(part_count: Size) -> Group { Group { bits: u16(group_count(part_count) - 1) } }
+pub fn Group.whole(part_count: Size) -> Group {
+  require part_count <= max_parts
+  claim never panics
+  claim every part in 0..max_parts { result.has(part) == (part < part_count) } by bits
+
+  Group { bits: u16(group_count(part_count) - 1) }
+}
 
 pub fn Group.has(self, part: Int) -> Bool { 0 <= part < max_parts and (@bits >> part) & 1 == 1 }
 

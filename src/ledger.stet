@@ -41,6 +41,15 @@ pub spec fn is_closed(layout: Layout, readings: Readings, group: Group) -> Bool 
   }
 }
 
+// The rest of the machine.
+spec fn outside(layout: Layout, group: Group) -> Group {
+  claim every part: Int {
+    result.has(part) == (0 <= part < layout.losses.size and not group.has(part))
+  }
+
+  Group.whole(layout.losses.size).without(group)
+}
+
 // The posted losses of those of the first `count` parts that are in the group.
 pub spec fn lost_in(layout: Layout, group: Group, count: Int) -> Int {
   if count <= 0 or count > layout.losses.size { return 0 }
@@ -121,6 +130,24 @@ pub fn finding(layout: Layout, readings: Readings, group: Group) -> Finding {
     }
   } by {
     overdrawn_group_has_plug(machine, readings, group)
+  }
+
+  // It decides whenever either side is overdrawn.
+  claim (result == :inside) == is_overdrawn(layout, readings, group)
+  claim (result == :undecided)
+    == not (is_overdrawn(layout, readings, group)
+      or is_overdrawn(layout, readings, outside(layout, group)))
+
+  // Reading every belt across a boundary always tells which side has the plug.
+  claim every machine: Machine {
+    if machine.layout == layout
+        and agrees(machine, readings)
+        and is_closed(layout, readings, group) {
+      result == if group.has(machine.plug) { :inside } else { :outside }
+    }
+  } by {
+    closed_group_with_plug_is_overdrawn(machine, readings, group)
+    closed_group_with_plug_is_overdrawn(machine, readings, outside(layout, group))
   }
 
   rest = Group.whole(layout.losses.size).without(group)

@@ -15,6 +15,20 @@ pub proof fn overdrawn_group_has_plug(machine: Machine, readings: Readings, grou
   }
 }
 
+pub proof fn closed_group_with_plug_is_overdrawn(
+  machine: Machine,
+  readings: Readings,
+  group: Group,
+) {
+  claim if agrees(machine, readings)
+      and is_closed(machine.layout, readings, group)
+      and group.has(machine.plug) {
+    is_overdrawn(machine.layout, readings, group)
+  }
+
+  closed_books_are_exact(machine, readings, group)
+}
+
 proof fn closed_books_are_exact(machine: Machine, readings: Readings, group: Group) {
   spec layout = machine.layout
   claim if agrees(machine, readings) and is_closed(layout, readings, group) {
