@@ -1,15 +1,16 @@
 // All that the player knows. Everything that's shown before the accusation is made from this, so it
 // can't give the plug away.
 import ./group { Group }
-import ./layout { Layout, Watts }
-import ./ledger { Finding }
+import ./layout { Layout, Part, Watts }
+import ./ledger { Finding, agrees }
+import ./machine { Machine }
 
 pub data Notebook {
   layout: Layout,
   allowance: Size,
   readings: List<Watts?>,
   boundaries: List<Group> = [],
-}
+} where readings.size == layout.belts.size
 
 pub fn Notebook.readings_taken(self) -> Int { @readings.count(reading => reading is not none) }
 
@@ -26,9 +27,22 @@ pub fn Notebook.finding(self, boundary: Group) -> Finding {
 // The parts that none of the player's own boundaries has cleared. The readings may clear more, but
 // finding the boundary that shows it is the game.
 pub fn Notebook.suspects(self) -> Group {
+  claim every part: Part {
+    result.has(part) == (part < @layout.losses.size and not @is_cleared_by(@boundaries, part))
+  }
+
+  // The cheat is never crossed off.
+  claim every machine: Machine {
+    if machine.layout == @layout and agrees(machine, @readings) { result.has(machine.plug) }
+  }
+
   whole = Group.whole(@layout.losses.size)
   var suspects = whole
-  for boundary in @boundaries {
+  for done, boundary in @boundaries {
+    invariant every part: Part {
+      suspects.has(part) == (whole.has(part) and not @is_cleared_by(@boundaries[..done], part))
+    }
+
     match @finding(boundary) {
       :inside => suspects = suspects.without(whole.without(boundary))
       :outside => suspects = suspects.without(boundary)
@@ -37,4 +51,11 @@ pub fn Notebook.suspects(self) -> Group {
   }
 
   suspects
+}
+
+// One of these boundaries shows the plug to be on the other side from the part.
+spec fn Notebook.is_cleared_by(self, boundaries: [Group], part: Int) -> Bool {
+  any boundary in boundaries {
+    @finding(boundary) == if boundary.has(part) { :outside } else { :inside }
+  }
 }

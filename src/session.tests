@@ -58,6 +58,13 @@ test "a reading writes up the boundaries that it decides, and no others" {
   expect say(edit game, "map").count("cleared") == 10
 }
 
+test "a boundary that balances crosses off its own parts" {
+  var game = new_game()
+  _ = say(edit game, "b c")
+  expect say(edit game, "r 3 4 5").ends_with("Suspects: A B D E F G H I J K L")
+  expect say(edit game, "notes").contains("\nBoundary around C: clear\n")
+}
+
 test "play goes on once the meter is spent" {
   var game = new_game()
   _ = say(edit game, "r 1 2 3 4 5 6 7 8")
