@@ -48,6 +48,7 @@ pub fn Game.new(mystery: Mystery) -> Game {
 pub fn Game.read(edit self, belts: [Int]) {
   // A request is granted exactly when it's within the rules.
   claim succeeds == is_within_rules(old @notebook, belts)
+  claim if fails refusal { refusal == refusal_to_read(@notebook, belts) }
   claim if fails { identical(self, old self) }
   claim identical(@mystery, old @mystery) and @notebook.boundaries == old @notebook.boundaries
   claim if succeeds {
@@ -56,17 +57,29 @@ pub fn Game.read(edit self, belts: [Int]) {
     }
   }
 
-  if belts.first_where(index => not @notebook.layout.can_reach(index)) is some(index) {
-    fail Refusal.out_of_reach(index)
+  if refusal_to_read(@notebook, belts) is some(refusal) { fail refusal }
+  @notebook.readings = @mystery.machine.meter(@notebook.belts_read() + belts)
+}
+
+// It only sees the notebook, so a refusal says nothing about the plug.
+fn refusal_to_read(notebook: Notebook, belts: [Int]) -> Refusal? {
+  claim (result is none) == is_within_rules(notebook, belts)
+
+  if belts.first_where(index => not notebook.layout.can_reach(index)) is some(index) {
+    return :out_of_reach(index)
   }
 
-  readings = @mystery.machine.meter(@notebook.belts_read() + belts)
-  total = readings.count(reading => reading is not none)
-  if total > @notebook.allowance {
-    fail Refusal.too_few_readings(total - @notebook.readings_taken(), @notebook.readings_left())
+  var needed = 0
+  for index, reading in notebook.readings {
+    invariant range_list(0, index)
+        .count(done => belts.has(done) or notebook.readings.get(done) is some(some(_)))
+      == needed + notebook.readings[..index].count(earlier => earlier is not none)
+
+    if reading is none and belts.has(index) { needed += 1 }
   }
 
-  @notebook.readings = readings
+  left = notebook.readings_left()
+  if needed > left { :too_few_readings(needed, left) } else { none }
 }
 
 pub fn Game.draw(edit self, boundary: Group) {
@@ -82,6 +95,7 @@ pub fn Game.draw(edit self, boundary: Group) {
 pub fn Game.accuse(self, accused: Part, cited: [Int]) -> Ruling {
   // Only readings that were taken can be cited, and only those that are cited count.
   claim succeeds == every index in cited { @notebook.readings.get(index) is some(some(_)) }
+  claim if fails refusal { refusal == refusal_to_cite(@notebook, cited) }
   claim if succeeds {
     result.evidence.size == @notebook.readings.size and every index, reading in result.evidence {
       if cited.has(index) { reading == @notebook.readings[index] } else { reading is none }
@@ -100,10 +114,7 @@ pub fn Game.accuse(self, accused: Part, cited: [Int]) -> Ruling {
     (result.verdict == :wrong) == (accused != @mystery.machine.plug)
   }
 
-  for index in cited {
-    if @notebook.readings.get(index) is not some(some(_)) { fail Refusal.never_read(index) }
-  }
-
+  if refusal_to_cite(@notebook, cited) is some(refusal) { fail refusal }
   evidence = @mystery.machine.meter(cited)
   verdict: Verdict = if convicts(@notebook.layout, evidence, accused) {
     :proved
@@ -114,4 +125,8 @@ pub fn Game.accuse(self, accused: Part, cited: [Int]) -> Ruling {
   }
 
   Ruling { verdict, accused, evidence, mystery: @mystery }
+}
+
+fn refusal_to_cite(notebook: Notebook, cited: [Int]) -> Refusal? {
+  :never_read(try cited.first_where(index => notebook.readings.get(index) is not some(some(_))))
 }

@@ -1,4 +1,6 @@
 // Answers the player's lines, one at a time.
+part proofs/session
+
 import printf
 import ./command { Citation, Command, Mistake }
 import ./drawing { draw_notebook }
@@ -74,11 +76,14 @@ fn obey(edit game: Game, typed: Command) -> Reply {
   }
 }
 
-// Also writes up each boundary that the new readings decide.
 fn read(edit game: Game, belts: [Int]) -> Text {
   before = game.notebook
   game.read(belts)
-  after = game.notebook
+  report_readings(before, game.notebook, belts)
+}
+
+// Also writes up each boundary that the new readings decide.
+fn report_readings(before: Notebook, after: Notebook, belts: [Int]) -> Text {
   var lines = belts.map(index => {
     reading_line(after, index) + if before.readings[index] is none { "" } else { " (already read)" }
   })
