@@ -1,5 +1,5 @@
 // These tests run the real main on a simulated machine.
-import server/scenarios { becomes_true, run_command, start_command }
+import server/scenarios { CommandResult, becomes_true, run_command, start_command }
 
 fn with_tool(scene: fn()) { scenarios.run(main, autostart: false, scene) }
 
@@ -60,5 +60,27 @@ test "a random case can be played again by its number" with scenarios {
     (_, some(options)) =
       first.stdout.cut_text("To play this case again: ") else panic("it's printed")
     expect run_command(options.trim()) == first
+  })
+}
+
+// What the session says is proved not to give the plug away, so main mustn't add to it.
+test "nothing is printed but the case's number, the opening and the replies" (
+  level: Level,
+  number: u32,
+) with scenarios {
+  set_time_limit(120s)
+  lines = ["help", "read 1", "", "b a", "xyzzy", "accuse a 2", "map", "notes", "quit"]
+  var game = Game.new(Mystery.new(level, number))
+  var expected = "FIND THE HIDDEN PLUG: case {number}, {level.name}\n\n"
+  expected += "{session.opening(game.notebook)}\n\n"
+  for line in lines {
+    if session.respond(edit game, line) is some(reply) { expected += "{reply.text}\n\n" }
+  }
+
+  options = "--level {level.name} --case {number}"
+  expected += "To play this case again: {options}\n"
+  with_tool(() => {
+    expect run_command(options, input: lines.join("\n"))
+      == CommandResult { exit_code: 0, stdout: expected }
   })
 }

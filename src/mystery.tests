@@ -9,7 +9,7 @@ test "the allowance is enough, but too small to read every belt" (level: Level, 
 }
 
 test "the check refuses a solution that's too long, unreachable or incomplete" {
-  Mystery { machine, allowance, solution } = Mystery.new(:easy, 1)
+  Mystery { machine, allowance, solution, .. } = Mystery.new(:easy, 1)
   caged = machine.layout.belts_where((_, belt) => belt.is_caged)
   expect is_winnable(machine, allowance, solution)
   expect not is_winnable(machine, solution.size - 1, solution)

@@ -1,3 +1,4 @@
+import random
 import ./blueprint { Level }
 import ./mystery { Mystery }
 
@@ -111,4 +112,38 @@ test "a hint admits it when readings have been wasted" {
   _ = say(edit game, "r 3 15")
   _ = say(edit game, "b cdghk")
   expect say(edit game, "hint").starts_with("I see no sure way")
+}
+
+// Two cases with the same map, and their plugs in different parts.
+fn twin_cases(level: Level, seed: u32) -> (Mystery, Mystery) {
+  var rng = random.new(seed)
+  layout = blueprint.design(level, edit rng)
+  one = Mystery.on_layout(level, layout, edit rng)
+  loop {
+    other = Mystery.on_layout(level, layout, edit rng)
+    if other.machine.plug != one.machine.plug { return (one, other) }
+  }
+}
+
+test "two plugs look the same until a reading tells them apart" (level: Level, seed: u32) {
+  set_time_limit(120s)
+  (one, other) = twin_cases(level, seed)
+  var game = Game.new(one), twin = Game.new(other)
+  expect opening(game.notebook) == opening(twin.notebook)
+
+  layout = one.machine.layout
+  is_alike = List.filled_by(layout.belts.size, index => {
+    one.machine.power[index] == other.machine.power[index]
+  })
+
+  reachable = layout.belts_where((index, _) => layout.can_reach(index))
+  var lines: List<Text> = ["help", "hint", "xyzzy", "read {sheet.numbers(reachable)}"]
+  for part in 0..layout.losses.size { lines += ["b {letter(part)}", "accuse {letter(part)} 1"] }
+  for index, belt in layout.belts {
+    if belt.is_caged or is_alike[index] { lines.push("read {index + 1}") }
+  }
+
+  for line in lines + ["map", "notes", "hint", "help", "quit"] {
+    expect respond(edit game, line) == respond(edit twin, line)
+  }
 }
