@@ -4,6 +4,7 @@ import ./evidence
 import ./group { Group, group_count }
 import ./layout { Belt, Layout, Part }
 import ./ledger { Readings, crosses, holds_plug }
+import ./region { piece_with, regions_in }
 
 // Read the belts, and then total the boundary. Whatever they show, the case will be proved within
 // `worst_case` readings, counting these.
@@ -20,8 +21,8 @@ pub fn best_lead(layout: Layout, readings: Readings) -> Lead? {
   }
 
   // No unread belt crosses this boundary, and the plug is inside it.
-  scene = joined_to(Group.of([suspects.parts()[0]]), unread)
-  regions = regions_in(scene, unread)
+  scene = piece_with(suspects.parts()[0], unread)
+  regions = regions_in(scene, unread, unread.filter(belt => belt.is_caged))
 
   // Smaller regions come first, so both halves of a cut have been planned by the time it's tried.
   var worst_cases: List<Int?> = List.filled(group_count(layout.losses.size), none)
@@ -67,32 +68,3 @@ fn best_cut(
 
   best
 }
-
-// Every group in the scene that hangs together by unread belts and that no caged belt crosses. A
-// region is listed after all those that it contains.
-fn regions_in(scene: Group, unread: [Belt]) -> List<Group> {
-  cages = unread.filter(belt => belt.is_caged)
-  var pending = scene.parts().map(part => joined_to(Group.of([part]), cages))
-  var regions = Set<Group>()
-  while pending.pop() is some(region) {
-    if regions.has(region) { continue }
-    regions.add(region)
-    for belt in unread {
-      if crosses(belt, region) { pending.push(joined_to(with_ends(region, belt), cages)) }
-    }
-  }
-
-  regions.keys().sorted_by(region => region.bits)
-}
-
-// The group, and all that these belts tie to it in either direction.
-fn joined_to(start: Group, belts: [Belt]) -> Group {
-  var group = start
-  while belts.first_where(belt => crosses(belt, group)) is some(belt) {
-    group = with_ends(group, belt)
-  }
-
-  group
-}
-
-fn with_ends(group: Group, belt: Belt) -> Group { group.union(Group.of([belt.from, belt.to])) }

@@ -29,6 +29,12 @@ pub fn Group.has(self, part: Int) -> Bool { 0 <= part < max_parts and (@bits >> 
 
 pub fn Group.size(self) -> Int { @bits.count_ones() }
 
+pub fn Group.is_empty(self) -> Bool { @bits == 0 }
+
+pub fn Group.overlaps(self, other: Group) -> Bool { @bits & other.bits != 0 }
+
+pub fn Group.with_part(self, part: Part) -> Group { Group { bits: @bits | (u16(1) << part) } }
+
 pub fn Group.contains(self, other: Group) -> Bool { other.bits & ~@bits == 0 }
 
 pub fn Group.union(self, other: Group) -> Group { Group { bits: @bits | other.bits } }

@@ -1,0 +1,82 @@
+// Facts about regions, for the search that lists them and the plans that cut them up.
+part of region
+
+pub proof fn region_is_sound(unread: [Belt], cages: [Belt], region: Group) {
+  require is_region(unread, cages, region)
+  claim not region.is_empty() and is_sealed(cages, region)
+  decreases region.bits
+
+  prove every smaller: Group {
+    if smaller.bits < region.bits
+        and grows_into(unread, cages, smaller, region)
+        and is_region(unread, cages, smaller) {
+      not region.is_empty() and is_sealed(cages, region)
+    }
+  } by {
+    region_is_sound(unread, cages, smaller)
+  }
+}
+
+proof fn growth_stays_inside(
+  scene: Group,
+  unread: [Belt],
+  cages: [Belt],
+  smaller: Group,
+  larger: Group,
+) {
+  require is_sealed(unread, scene), every cage in cages { unread.has(cage) }
+  require scene.contains(smaller), grows_into(unread, cages, smaller, larger)
+  claim scene.contains(larger)
+
+  prove is_sealed(cages, scene)
+  prove scene.overlaps(larger.without(smaller))
+}
+
+// By the time that the search comes to a group, it has listed any region that grows into it.
+proof fn found_in_time(scene: Group, unread: [Belt], cages: [Belt], regions: [Group], next: Group) {
+  require every group: Group {
+    regions.has(group)
+      == (group.bits < next.bits and scene.contains(group) and is_region(unread, cages, group))
+  }
+
+  claim if scene.contains(next) {
+    is_region(unread, cages, next)
+      == (is_piece(cages, next)
+        or any smaller in regions { grows_into(unread, cages, smaller, next) })
+  }
+}
+
+proof fn still_hangs_together(belts: [Belt], group: Group, belt: Belt) {
+  require hangs_together(belts, group), belts.has(belt), crosses(belt, group)
+
+  spec larger = group.with_part(far_end(belt, group))
+  claim hangs_together(belts, larger)
+
+  prove every other: Group {
+    if is_sealed(belts, other) and other.overlaps(larger) { other.contains(larger) }
+  } by {
+    prove not crosses(belt, other)
+    prove other.overlaps(group) by bits
+    prove other.contains(group)
+    prove other.contains(larger) by bits
+  }
+}
+
+proof fn one_way_to_grow(belt: Belt, cages: [Belt], region: Group, piece: Group, group: Group) {
+  require is_sealed(cages, region), crosses(belt, region)
+  require is_piece(cages, piece), piece.has(far_end(belt, region))
+  claim (group == region.union(piece)) == grows_along(belt, cages, region, group)
+
+  prove not region.contains(piece) by bits
+  prove not region.overlaps(piece)
+
+  if group == region.union(piece) {
+    prove group.without(region) == piece by bits
+    prove crosses(belt, piece) and group.contains(region) by bits
+  } else if grows_along(belt, cages, region, group) {
+    spec added = group.without(region)
+    prove added.overlaps(piece) and piece.overlaps(added) by bits
+    prove added.contains(piece) and piece.contains(added)
+    prove group == region.union(piece) by bits
+  }
+}
