@@ -31,6 +31,8 @@ pub fn Group.size(self) -> Int { @bits.count_ones() }
 
 pub fn Group.is_empty(self) -> Bool { @bits == 0 }
 
+pub fn Group.has_several(self) -> Bool { @size() > 1 }
+
 pub fn Group.overlaps(self, other: Group) -> Bool { @bits & other.bits != 0 }
 
 pub fn Group.with_part(self, part: Part) -> Group { Group { bits: @bits | (u16(1) << part) } }
@@ -38,6 +40,8 @@ pub fn Group.with_part(self, part: Part) -> Group { Group { bits: @bits | (u16(1
 pub fn Group.contains(self, other: Group) -> Bool { other.bits & ~@bits == 0 }
 
 pub fn Group.union(self, other: Group) -> Group { Group { bits: @bits | other.bits } }
+
+pub fn Group.intersection(self, other: Group) -> Group { Group { bits: @bits & other.bits } }
 
 pub fn Group.without(self, other: Group) -> Group {
   claim every part in 0..max_parts {

@@ -8,6 +8,9 @@ const part_names: List<Text> = [
 
 pub const max_parts = 16
 
+// A part drives at most one belt to each of its four neighbors.
+pub const max_belts = 4 * max_parts
+
 // A part's position on the floor, counted row by row.
 pub type Part = Int where 0 <= it < max_parts
 pub type Watts = Int where 0 <= it
@@ -19,6 +22,7 @@ pub data Belt { from: Part, to: Part, is_caged: Bool = false }
 // A belt is known by its index here, and to the player by that index plus one.
 pub data Layout { columns: Size, losses: List<Loss>, belts: List<Belt> }
   where 1 <= columns <= losses.size <= max_parts,
+    belts.size <= max_belts,
     every belt in belts { belt.from < losses.size and belt.to < losses.size }
 
 pub fn name(part: Part) -> Str { part_names[part] }

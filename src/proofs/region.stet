@@ -80,3 +80,38 @@ proof fn one_way_to_grow(belt: Belt, cages: [Belt], region: Group, piece: Group,
     prove group == region.union(piece) by bits
   }
 }
+
+pub proof fn piece_is_region(unread: [Belt], cages: [Belt], scene: Group) {
+  require is_piece(unread, scene), every cage in cages { unread.has(cage) }
+  claim is_region(unread, cages, scene)
+
+  prove any part: Part { scene.has(part) }
+  prove every part: Part {
+    if scene.has(part) { is_region(unread, cages, scene) }
+  } by {
+    prove is_sealed(cages, scene) and scene.overlaps(piece_with(part, cages))
+    grows_to_fill(unread, cages, scene, piece_with(part, cages))
+  }
+}
+
+proof fn grows_to_fill(unread: [Belt], cages: [Belt], scene: Group, region: Group) {
+  require is_piece(unread, scene), every cage in cages { unread.has(cage) }
+  require scene.contains(region), is_region(unread, cages, region)
+  claim is_region(unread, cages, scene)
+  decreases scene.bits - region.bits
+
+  region_is_sound(unread, cages, region)
+  if unread.first_where(belt => crosses(belt, region)) is some(belt) {
+    spec piece = piece_with(far_end(belt, region), cages)
+    spec larger = region.union(piece)
+    one_way_to_grow(belt, cages, region, piece, larger)
+    prove grows_into(unread, cages, region, larger)
+    growth_stays_inside(scene, unread, cages, region, larger)
+    prove region.bits < larger.bits <= scene.bits by bits
+    grows_to_fill(unread, cages, scene, larger)
+  } else {
+    prove is_sealed(unread, region) and region.overlaps(scene)
+    prove region.contains(scene)
+    prove region == scene by bits
+  }
+}
