@@ -1,6 +1,7 @@
 // Designs a layout at random. The plug is placed afterward, so the design says nothing about it.
 import random { Rng }
-import ./layout { Belt, Layout, Loss, Part, distances_to }
+import ./layout { Belt, Layout, Loss, Part }
+import ./route { connects, stays_within }
 
 // `spare_readings` are allowed on top of those that the best plan may need.
 pub table Level | columns: Size | rows: Size | belts: Size | cages: Size | spare_readings: Size {
@@ -23,18 +24,10 @@ pub fn design(level: Level, edit rng: Rng) -> Layout {
   Layout { columns: level.columns, losses, belts }
 }
 
-fn is_connected(belts: [Belt], part_count: Size) -> Bool {
-  for goal in 0..part_count {
-    if distances_to(goal, belts, part_count).has(none) { return false }
-  }
-
-  true
-}
-
 // Removes the belt if power can still get everywhere without it, and says whether it did.
 fn remove_if_spare(edit belts: List<Belt>, belt: Belt, part_count: Size) -> Bool {
   others = belts.filter(other => other != belt)
-  if not is_connected(others, part_count) { return false }
+  if not connects(others, part_count) { return false }
   belts = others
   true
 }

@@ -35,7 +35,11 @@ pub fn Group.has_several(self) -> Bool { @size() > 1 }
 
 pub fn Group.overlaps(self, other: Group) -> Bool { @bits & other.bits != 0 }
 
-pub fn Group.with_part(self, part: Part) -> Group { Group { bits: @bits | (u16(1) << part) } }
+pub fn Group.with_part(self, part: Part) -> Group {
+  claim every other in 0..max_parts { result.has(other) == (other == part or @has(other)) } by bits
+
+  Group { bits: @bits | (u16(1) << part) }
+}
 
 pub fn Group.contains(self, other: Group) -> Bool { other.bits & ~@bits == 0 }
 

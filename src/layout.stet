@@ -52,21 +52,3 @@ pub fn Layout.belts_where(self, is_wanted: pure fn(Int, Belt) -> Bool) -> List<I
 pub fn Layout.can_reach(self, index: Int) -> Bool {
   @belts.get(index) is some(belt) and not belt.is_caged
 }
-
-// For each part, the fewest belts that lead from it to the goal, or none if there's no way.
-pub fn distances_to(goal: Part, belts: [Belt], part_count: Size) -> List<Int?> {
-  var distances: List<Int?> = List.filled(part_count, none), queue = Deque<Part>()
-  distances[goal] = 0
-  queue.push_back(goal)
-  while queue.pop_front() is some(part) {
-    distance = distances[part] else panic("a part gets its distance before it's queued")
-    for belt in belts {
-      if belt.to == part and distances[belt.from] is none {
-        distances[belt.from] = distance + 1
-        queue.push_back(belt.from)
-      }
-    }
-  }
-
-  distances
-}

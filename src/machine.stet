@@ -1,6 +1,7 @@
 // A running machine, with the two things that the player can't see: the plug and each belt's power.
 import random { Rng }
-import ./layout { Belt, Layout, Part, Watts, distances_to }
+import ./layout { Belt, Layout, Part, Watts }
+import ./route { distances_to }
 
 pub type Machine {
   pub readonly layout: Layout,
