@@ -43,9 +43,17 @@ pub fn Group.with_part(self, part: Part) -> Group {
 
 pub fn Group.contains(self, other: Group) -> Bool { other.bits & ~@bits == 0 }
 
-pub fn Group.union(self, other: Group) -> Group { Group { bits: @bits | other.bits } }
+pub fn Group.union(self, other: Group) -> Group {
+  claim every part in 0..max_parts { result.has(part) == (@has(part) or other.has(part)) } by bits
 
-pub fn Group.intersection(self, other: Group) -> Group { Group { bits: @bits & other.bits } }
+  Group { bits: @bits | other.bits }
+}
+
+pub fn Group.intersection(self, other: Group) -> Group {
+  claim every part in 0..max_parts { result.has(part) == (@has(part) and other.has(part)) } by bits
+
+  Group { bits: @bits & other.bits }
+}
 
 pub fn Group.without(self, other: Group) -> Group {
   claim every part in 0..max_parts {
