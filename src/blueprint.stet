@@ -3,7 +3,9 @@ part proofs/blueprint
 
 import random { Rng }
 import ./group { Group }
-import ./layout { Belt, Layout, Loss, Part, max_belts, max_parts }
+import ./layout {
+  Belt, Layout, Loss, Part, has_lone_cages, is_uncaged, joins_same_parts, max_belts, max_parts,
+}
 import ./ledger { crosses, leaves }
 import ./route { connects, is_all_or_none, is_connected, is_trap, stays_within }
 
@@ -14,14 +16,27 @@ pub table Level | columns: Size | rows: Size | belts: Size | cages: Size | spare
   hard          | 4             | 4          | 21          | 3           | 0
 }
 
-// Power can get from every part to every other, so the machine could run from a plug in any of
+// The machine could run from a plug in any part, its cages are apart, and some part is clear of
 // them.
+pub spec fn is_playable(layout: Layout) -> Bool {
+  is_connected(layout.belts, layout.losses.size)
+    and has_lone_cages(layout.belts)
+    and any part in 0..layout.losses.size { is_uncaged(layout.belts, part) }
+}
+
 pub fn design(level: Level, edit rng: Rng) -> Layout {
+  claim is_playable(result)
+  claim terminates
+  claim never panics
+
   part_count = level.columns * level.rows
   var belts = one_way_grid(level, edit rng)
   thin_out(edit belts, level.belts, part_count, edit rng)
-  add_cages(edit belts, level.cages, edit rng)
+  add_cages(edit belts, level.cages, part_count, edit rng)
+  spec unsorted = belts
   belts.sort_by(belt => (min(belt.from, belt.to), max(belt.from, belt.to)))
+  proof order_is_ignored(unsorted, belts, part_count)
+  proof some_part_is_uncaged(belts, part_count)
 
   var losses = List<Loss>()
   for _ in 0..part_count { losses.push(rng.between(1, 9)) }
@@ -167,13 +182,37 @@ fn thin_out(edit belts: List<Belt>, wanted: Size, part_count: Size, edit rng: Rn
 
 // Cages up to `wanted` belts. A caged belt shares no part with another, and the part that drives it
 // also drives a belt that can be read. So that part can still be caught giving out too much.
-fn add_cages(edit belts: List<Belt>, wanted: Size, edit rng: Rng) {
+fn add_cages(edit belts: List<Belt>, wanted: Size, part_count: Size, edit rng: Rng) {
+  proved require is_working(belts, part_count), is_one_way(belts)
+  claim belts.size <= max_belts
+    and stays_within(belts, part_count)
+    and is_connected(belts, part_count)
+  claim has_lone_cages(belts) and belts.count(belt => belt.is_caged) <= wanted
+  claim never panics
+
   rng.shuffle(edit belts)
+  proof same_routes(old belts, belts, part_count)
+  prove is_working(belts, part_count) and is_one_way(belts)
+  proof no_two_are_alike(belts, part_count)
+  spec shuffled = belts
   for index in 0..belts.size {
+    invariant belts.size == shuffled.size
+    invariant every at, belt in belts {
+      belt.from == shuffled[at].from and belt.to == shuffled[at].to
+    }
+
+    invariant cages_are_apart(belts) and belts.count(belt => belt.is_caged) <= wanted
+
     Belt { from, to, .. } = belts[index]
     cages = belts.filter(belt => belt.is_caged)
     is_at_fork = belts.count(belt => belt.from == from) > 1
     is_apart = not cages.any(cage => cage.touches(from) or cage.touches(to))
+    prove every belt in belts {
+      if is_apart and belt.is_caged { not belt.touches(from) and not belt.touches(to) }
+    }
+
     if cages.size < wanted and is_at_fork and is_apart { belts[index].is_caged = true }
   }
+
+  proof same_routes(shuffled, belts, part_count)
 }

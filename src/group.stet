@@ -37,6 +37,7 @@ pub fn Group.overlaps(self, other: Group) -> Bool { @bits & other.bits != 0 }
 
 pub fn Group.with_part(self, part: Part) -> Group {
   claim every other in 0..max_parts { result.has(other) == (other == part or @has(other)) } by bits
+  claim result.size() <= @size() + 1 by bits
 
   Group { bits: @bits | (u16(1) << part) }
 }

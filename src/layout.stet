@@ -31,6 +31,25 @@ pub fn letter(part: Part) -> Str { name(part)[..1] }
 
 pub fn Belt.touches(self, part: Part) -> Bool { @from == part or @to == part }
 
+pub spec fn joins_same_parts(one: Belt, other: Belt) -> Bool {
+  (one.from == other.from and one.to == other.to) or (one.from == other.to and one.to == other.from)
+}
+
+// Of the belts that share a part with a cage, those that share both are caged, and no others.
+pub spec fn has_lone_cages(belts: [Belt]) -> Bool {
+  every cage in belts {
+    every other in belts {
+      if cage.is_caged and (other.touches(cage.from) or other.touches(cage.to)) {
+        other.is_caged == joins_same_parts(cage, other)
+      }
+    }
+  }
+}
+
+pub spec fn is_uncaged(belts: [Belt], part: Int) -> Bool {
+  every belt in belts { not belt.is_caged or (belt.from != part and belt.to != part) }
+}
+
 // The indexes of the belts that pass the test.
 pub fn Layout.belts_where(self, is_wanted: pure fn(Int, Belt) -> Bool) -> List<Int> {
   claim every index: Int {

@@ -171,3 +171,53 @@ proof fn no_lone_link(level: Level, belts: [Belt], pair: Belt, one: Group, other
     crossed_twice(level, one, pair)
   }
 }
+
+spec fn cages_are_apart(belts: [Belt]) -> Bool {
+  every first, cage in belts {
+    every second, other in belts {
+      if first != second and cage.is_caged and other.is_caged {
+        not other.touches(cage.from) and not other.touches(cage.to)
+      }
+    }
+  }
+}
+
+proof fn no_two_are_alike(belts: [Belt], part_count: Int) {
+  require is_working(belts, part_count), is_one_way(belts)
+  claim every first, one in belts {
+    every second, other in belts { first == second or not joins_same_parts(one, other) }
+  } by {
+    items_differ(belts, first, second)
+    prove belts.has(other)
+  }
+}
+
+proof fn order_is_ignored(before: [Belt], after: [Belt], part_count: Int) {
+  require is_permutation(after, before)
+  require stays_within(before, part_count), is_connected(before, part_count), has_lone_cages(before)
+  claim stays_within(after, part_count)
+    and is_connected(after, part_count)
+    and has_lone_cages(after)
+
+  permutation_has_same_items(after, before)
+  same_routes(before, after, part_count)
+}
+
+// Each cage touches just two parts.
+spec fn caged_parts(belts: [Belt]) -> Group {
+  claim result.size() <= 2 * belts.count(belt => belt.is_caged)
+  claim every part in 0..max_parts { result.has(part) or is_uncaged(belts, part) }
+
+  last = belts.last() else return Group {}
+  earlier = caged_parts(belts[..belts.size - 1])
+  if last.is_caged { earlier.with_part(last.from).with_part(last.to) } else { earlier }
+}
+
+proof fn some_part_is_uncaged(belts: [Belt], part_count: Int) {
+  require 2 * belts.count(belt => belt.is_caged) < part_count <= max_parts
+  claim any part in 0..part_count { is_uncaged(belts, part) }
+
+  spec caged = caged_parts(belts)
+  prove caged.size() < part_count
+  prove any part in 0..max_parts { part < part_count and not caged.has(part) } by bits
+}
