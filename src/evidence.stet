@@ -41,6 +41,8 @@ pub fn suspects(layout: Layout, readings: Readings) -> List<Part> {
     result.has(part) == (part < layout.losses.size and not is_cleared(layout, readings, part))
   }
 
+  claim never panics
+
   // No machine that could give these readings has its plug anywhere else.
   claim every machine: Machine {
     if machine.layout == layout and agrees(machine, readings) { result.has(machine.plug) }

@@ -11,9 +11,12 @@ pub const max_parts = 16
 // A part drives at most one belt to each of its four neighbors.
 pub const max_belts = 4 * max_parts
 
+// The map has room for four digits. `Machine.start` is proved to stay below this.
+pub const max_watts = 9999
+
 // A part's position on the floor, counted row by row.
 pub type Part = Int where 0 <= it < max_parts
-pub type Watts = Int where 0 <= it
+pub type Watts = Int where 0 <= it <= max_watts
 pub type Loss = Int where 1 <= it <= 9
 
 // Power only ever goes from `from` to `to`. A caged belt can't be reached with the meter.

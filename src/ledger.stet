@@ -86,6 +86,8 @@ pub fn unexplained(layout: Layout, readings: Readings, group: Group) -> Int {
     == lost_in(layout, group, layout.losses.size)
       + read_out_of(layout, readings, group, layout.belts.size)
 
+  claim never panics
+
   // Closed books balance exactly, or else show all of the plug's power.
   claim every machine: Machine {
     if machine.layout == layout

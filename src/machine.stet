@@ -1,7 +1,7 @@
 // A running machine, with the two things that the player can't see: the plug and each belt's power.
 import random { Rng }
-import ./layout { Belt, Layout, Part, Watts }
-import ./route { distances_to }
+import ./layout { Belt, Layout, Part, Watts, max_watts }
+import ./route { distances_to, is_connected }
 
 pub type Machine {
   pub readonly layout: Layout,
@@ -31,7 +31,10 @@ pub spec fn output_on(belts: [Belt], power: [Watts], index: Int, part: Int) -> I
 // balance, but keeps every belt turning and stops a large reading from pointing at the plug.
 pub fn Machine.start(layout: Layout, plug: Part, edit rng: Rng) -> Machine {
   require plug < layout.losses.size
+  proved require is_connected(layout.belts, layout.losses.size)
   claim result.layout == layout and result.plug == plug
+  claim terminates
+  claim never panics
 
   var power: List<Watts> = List.filled(layout.belts.size, 0)
   for fed, loss in layout.losses {
@@ -39,6 +42,8 @@ pub fn Machine.start(layout: Layout, plug: Part, edit rng: Rng) -> Machine {
       net_output(layout.belts, power, part) + (if part < fed { layout.losses[part] } else { 0 })
         == if part == plug { layout.losses[..fed].sum() } else { 0 }
     }
+
+    invariant every watts in power { watts <= 9 * fed }
 
     send(layout, edit power, plug, fed, loss)
   }
@@ -49,6 +54,8 @@ pub fn Machine.start(layout: Layout, plug: Part, edit rng: Rng) -> Machine {
       net_output(layout.belts, power, part) + layout.losses[part]
         == if part == plug { layout.losses.sum() } else { 0 }
     }
+
+    invariant every watts in power { watts <= 9 * layout.losses.size + 2 * 40 * index }
 
     if power[index] > 0 { continue }
     watts = rng.between(5, 40)
@@ -72,7 +79,13 @@ pub fn Machine.meter(self, belts: [Int]) -> List<Watts?> {
 // Adds power to each belt on a shortest way from one part to another.
 fn send(layout: Layout, edit power: List<Watts>, from: Part, to: Part, watts: Watts) {
   require power.size == layout.belts.size
+  proved require is_connected(layout.belts, layout.losses.size)
+  proved require from < layout.losses.size, to < layout.losses.size
+  proved require every carried in power { carried + watts <= max_watts }
   claim power.size == layout.belts.size
+  claim every index, carried in power { carried <= (old power)[index] + watts }
+  claim terminates
+  claim never panics
   claim every part in 0..layout.losses.size {
     net_output(layout.belts, power, part) - net_output(layout.belts, old power, part)
       == (if part == from { watts } else { 0 }) - (if part == to { watts } else { 0 })
@@ -86,6 +99,16 @@ fn send(layout: Layout, edit power: List<Watts>, from: Part, to: Part, watts: Wa
         == (if part == from { watts } else { 0 }) - (if part == at { watts } else { 0 })
     }
 
+    // The way only gets nearer, so it takes no belt twice.
+    invariant at < layout.losses.size and power.size == layout.belts.size
+    invariant every index, carried in power {
+      carried == (old power)[index]
+        or (carried == (old power)[index] + watts
+          and (distances[layout.belts[index].from] else 0) > (distances[at] else 0))
+    }
+
+    decreases distances[at] else 0
+
     distance = distances[at] else panic("power can get from every part to every other")
     index = layout.belts.find_where(belt => belt.from == at and distances[belt.to] == distance - 1)
       else panic("some belt leads a step nearer")
@@ -97,6 +120,10 @@ fn send(layout: Layout, edit power: List<Watts>, from: Part, to: Part, watts: Wa
 fn load(belts: [Belt], edit power: List<Watts>, index: Int, watts: Watts) {
   require power.size == belts.size, 0 <= index < belts.size
   claim power.size == belts.size
+  claim every at, carried in power {
+    carried == (old power)[at] + if at == index { watts } else { 0 }
+  }
+
   claim every part: Int {
     net_output(belts, power, part) - net_output(belts, old power, part)
       == (if part == belts[index].from { watts } else { 0 })

@@ -1,6 +1,6 @@
 // Sets a case: a machine, and an allowance of readings that's enough to expose it.
 import random { Rng }
-import ./blueprint { Level }
+import ./blueprint { Level, is_playable }
 import ./detective { best_lead }
 import ./evidence { convicts }
 import ./layout { Layout }
@@ -30,6 +30,7 @@ pub fn Mystery.new(level: Level, number: u32) -> Mystery {
 
 // Hides a plug in a machine that has been designed already.
 pub fn Mystery.on_layout(level: Level, layout: Layout, edit rng: Rng) -> Mystery {
+  proved require is_playable(layout)
   claim result.level == level and result.machine.layout == layout
   claim is_winnable(result.machine, result.allowance, result.solution)
 
@@ -55,6 +56,8 @@ fn is_winnable(machine: Machine, allowance: Int, solution: [Int]) -> Bool {
 // Tries again if a caged belt would make the case impossible to prove. That can only happen at a
 // part that touches a cage, and some parts don't.
 fn hide_plug(layout: Layout, edit rng: Rng) -> Machine {
+  proved require is_playable(layout)
+
   reachable = layout.belts_where((_, belt) => not belt.is_caged)
   loop {
     plug = rng.below(layout.losses.size)
