@@ -1,8 +1,13 @@
 // Works out what a set of readings proves, by trying every boundary that could be drawn. Nothing
 // here knows where the plug is.
+part proofs/evidence
+
 import ./group { Group, group_count }
-import ./layout { Layout, Part }
-import ./ledger { Readings, agrees, holds_plug, is_overdrawn, overdrawn_group_has_plug }
+import ./layout { Layout, Part, Watts }
+import ./ledger {
+  Readings, agrees, closed_group_with_plug_is_overdrawn, crosses, hides_no_more, holds_plug,
+  is_closed, is_no_worse, is_overdrawn, overdrawn_group_has_plug,
+}
 import ./machine { Machine }
 
 // Some boundary that leaves the part out is known to hold the plug.
@@ -11,6 +16,27 @@ pub spec fn is_cleared(layout: Layout, readings: Readings, part: Int) -> Bool {
     group.bits < group_count(layout.losses.size)
       and is_overdrawn(layout, readings, group)
       and not group.has(part)
+  }
+}
+
+// The readings clear every part but the plugged one.
+pub spec fn exposes(machine: Machine, readings: Readings) -> Bool {
+  every part in 0..machine.layout.losses.size {
+    part == machine.plug or is_cleared(machine.layout, readings, part)
+  }
+}
+
+// A player could have taken these readings, given a large enough allowance.
+pub spec fn could_be_read(machine: Machine, readings: Readings) -> Bool {
+  agrees(machine, readings) and every index, belt in machine.layout.belts {
+    not belt.is_caged or readings.get(index) is some(none)
+  }
+}
+
+// The cages don't make the case impossible.
+pub spec fn is_provable(machine: Machine) -> Bool {
+  any readings: List<Watts?> {
+    could_be_read(machine, readings) and exposes(machine, readings)
   }
 }
 
@@ -66,18 +92,6 @@ pub fn convicts(layout: Layout, readings: Readings, accused: Part) -> Bool {
   }
 
   suspects(layout, readings).all(part => part == accused)
-}
-
-proof fn plug_is_never_cleared(machine: Machine, readings: Readings) {
-  claim if agrees(machine, readings) { not is_cleared(machine.layout, readings, machine.plug) }
-
-  prove every group: Group {
-    if agrees(machine, readings) and is_overdrawn(machine.layout, readings, group) {
-      group.has(machine.plug)
-    }
-  } by {
-    overdrawn_group_has_plug(machine, readings, group)
-  }
 }
 
 // A few boundaries that each hold the plug, and between them clear all that the readings can.

@@ -100,3 +100,68 @@ proof fn readings_are_complete(machine: Machine, readings: Readings, group: Grou
     one_more_belt(machine, group, machine.layout.losses.size, belts - 1)
   }
 }
+
+// A group with the plug is overdrawn unless unread belts hide it. So if one group is, then so is
+// another that has the plug, if each unread belt that crosses it was as bad for the first.
+pub proof fn hides_no_more(
+  machine: Machine,
+  first_readings: Readings,
+  first: Group,
+  readings: Readings,
+  group: Group,
+) {
+  spec layout = machine.layout
+
+  require agrees(machine, first_readings), is_overdrawn(machine.layout, first_readings, first)
+  require agrees(machine, readings), group.has(machine.plug)
+  require is_no_worse(machine.layout, first_readings, first, readings, group)
+
+  claim is_overdrawn(layout, readings, group)
+
+  parts_balance(machine, first, layout.losses.size)
+  parts_balance(machine, group, layout.losses.size)
+  unread_output_is_no_more(machine, first_readings, first, readings, group, layout.belts.size)
+}
+
+pub spec fn is_no_worse(
+  layout: Layout,
+  first_readings: Readings,
+  first: Group,
+  readings: Readings,
+  group: Group,
+) -> Bool {
+  every index, belt in layout.belts {
+    if readings.get(index) is some(none) and crosses(belt, group) {
+      first_readings.get(index) is some(none)
+        and first.has(belt.from) == group.has(belt.from)
+        and first.has(belt.to) == group.has(belt.to)
+    }
+  }
+}
+
+proof fn unread_output_is_no_more(
+  machine: Machine,
+  first_readings: Readings,
+  first: Group,
+  readings: Readings,
+  group: Group,
+  belts: Int,
+) {
+  spec layout = machine.layout
+
+  require agrees(machine, first_readings), is_overdrawn(machine.layout, first_readings, first)
+  require agrees(machine, readings),
+    is_no_worse(machine.layout, first_readings, first, readings, group)
+  require 0 <= belts <= machine.layout.belts.size
+
+  claim group_output(machine, group, layout.losses.size, belts)
+      - read_out_of(layout, readings, group, belts)
+    <= group_output(machine, first, layout.losses.size, belts)
+      - read_out_of(layout, first_readings, first, belts)
+
+  if belts > 0 {
+    unread_output_is_no_more(machine, first_readings, first, readings, group, belts - 1)
+    one_more_belt(machine, first, layout.losses.size, belts - 1)
+    one_more_belt(machine, group, layout.losses.size, belts - 1)
+  }
+}

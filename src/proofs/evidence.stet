@@ -1,0 +1,74 @@
+// Which parts a set of readings is sure to clear, and which it never does.
+part of evidence
+
+pub proof fn plug_is_never_cleared(machine: Machine, readings: Readings) {
+  claim if agrees(machine, readings) { not is_cleared(machine.layout, readings, machine.plug) }
+
+  prove every group: Group {
+    if agrees(machine, readings) and is_overdrawn(machine.layout, readings, group) {
+      group.has(machine.plug)
+    }
+  } by {
+    overdrawn_group_has_plug(machine, readings, group)
+  }
+}
+
+pub proof fn closed_boundary_clears(machine: Machine, readings: Readings, group: Group, part: Int) {
+  require agrees(machine, readings), is_closed(machine.layout, readings, group)
+  require group.has(part) != group.has(machine.plug)
+  claim is_cleared(machine.layout, readings, part)
+
+  spec whole = Group.whole(machine.layout.losses.size)
+  spec side = if group.has(machine.plug) { whole.intersection(group) } else { whole.without(group) }
+  prove side.bits <= whole.bits by bits
+  prove is_closed(machine.layout, readings, side)
+  closed_group_with_plug_is_overdrawn(machine, readings, side)
+  prove not side.has(part)
+}
+
+// Another reading never brings a suspect back.
+pub proof fn stays_cleared(machine: Machine, before: Readings, after: Readings, part: Int) {
+  require agrees(machine, before), agrees(machine, after)
+  require every index, reading in before { reading is none or after.get(index) is some(some(_)) }
+  claim if is_cleared(machine.layout, before, part) { is_cleared(machine.layout, after, part) }
+
+  prove every group: Group {
+    if is_overdrawn(machine.layout, before, group) { is_overdrawn(machine.layout, after, group) }
+  } by {
+    overdrawn_group_has_plug(machine, before, group)
+    hides_no_more(machine, before, group, after, group)
+  }
+}
+
+// Once the plug is shut in a group whose only unread belts are caged, no other reading could help.
+pub proof fn nothing_else_helps(machine: Machine, readings: Readings, scene: Group) {
+  spec layout = machine.layout
+
+  require is_provable(machine), agrees(machine, readings), scene.has(machine.plug)
+  require every index, belt in machine.layout.belts {
+    if readings.get(index) is some(none) and (scene.has(belt.from) or scene.has(belt.to)) {
+      belt.is_caged and not crosses(belt, scene)
+    }
+  }
+
+  claim exposes(machine, readings)
+
+  prove every others: List<Watts?> {
+    every part in 0..layout.losses.size {
+      every group: Group {
+        if could_be_read(machine, others)
+            and group.bits < group_count(layout.losses.size)
+            and is_overdrawn(layout, others, group)
+            and not group.has(part) {
+          is_cleared(layout, readings, part)
+        }
+      }
+    }
+  } by {
+    spec inner = group.intersection(scene)
+    overdrawn_group_has_plug(machine, others, group)
+    prove is_no_worse(layout, others, group, readings, inner)
+    hides_no_more(machine, others, group, readings, inner)
+    prove inner.bits <= group.bits and not inner.has(part)
+  }
+}
