@@ -5,8 +5,10 @@ import ./layout { Part, max_parts }
 pub data Group { bits: u16 = 0 }
 
 pub fn Group.of(parts: [Part]) -> Group {
+  claim every part: Part { result.has(part) == parts.has(part) }
+
   var group = Group {}
-  for part in parts { group.bits |= u16(1) << part }
+  for part in parts { group = group.with_part(part) }
   group
 }
 

@@ -6,7 +6,8 @@ import ./group { Group }
 import ./layout { Belt, max_belts }
 import ./ledger { crosses }
 import ./region {
-  grows_into, is_piece, is_region, is_sealed, piece_is_region, region_is_sound, regions_in,
+  grows_into, is_piece, is_region, is_sealed, piece_is_region, region_is_sound, region_survives,
+  regions_in,
 }
 
 // What's left to find out. A plan depends on nothing else.

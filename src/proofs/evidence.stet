@@ -47,7 +47,7 @@ pub proof fn nothing_else_helps(machine: Machine, readings: Readings, scene: Gro
   require is_provable(machine), agrees(machine, readings), scene.has(machine.plug)
   require every index, belt in machine.layout.belts {
     if readings.get(index) is some(none) and (scene.has(belt.from) or scene.has(belt.to)) {
-      belt.is_caged and not crosses(belt, scene)
+      (belt.is_caged or belt.from == belt.to) and not crosses(belt, scene)
     }
   }
 

@@ -86,3 +86,44 @@ proof fn no_cut_was_missed(search: Search, region: Group, best: Cut?, worst_case
     }
   }
 }
+
+// The belts across the boundary have been read, and may have cleared some suspects.
+pub spec fn comes_after(search: Search, boundary: Group, next: Search) -> Bool {
+  next.unread == search.unread.filter(belt => not crosses(belt, boundary))
+    and next.cages == search.cages
+    and search.suspects.contains(next.suspects)
+}
+
+pub proof fn plan_survives(
+  search: Search,
+  boundary: Group,
+  next: Search,
+  region: Group,
+  budget: Int,
+) {
+  require comes_after(search, boundary, next), has_plan(search, region, budget)
+  require boundary.contains(region) or not boundary.overlaps(region)
+  claim has_plan(next, region, budget)
+  decreases region.bits
+
+  region_survives(search.unread, search.cages, boundary, region)
+  prove if region.intersection(next.suspects).has_several() {
+    region.intersection(search.suspects).has_several()
+  } by bits
+
+  prove every half: Group {
+    if is_half(region, half)
+        and has_plan(search, half, budget - cut_cost(search, region, half))
+        and has_plan(search, region.without(half), budget - cut_cost(search, region, half)) {
+      has_plan(next, region, budget)
+    }
+  } by {
+    spec left = budget - cut_cost(search, region, half)
+    spec next_left = budget - cut_cost(next, region, half)
+    prove left <= next_left
+    plan_survives(search, boundary, next, half, left)
+    plan_survives(search, boundary, next, region.without(half), left)
+    more_is_enough(next, half, left, next_left)
+    more_is_enough(next, region.without(half), left, next_left)
+  }
+}

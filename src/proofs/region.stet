@@ -115,3 +115,55 @@ proof fn grows_to_fill(unread: [Belt], cages: [Belt], scene: Group, region: Grou
     prove region == scene by bits
   }
 }
+
+pub proof fn region_is_not_split(unread: [Belt], cages: [Belt], region: Group, other: Group) {
+  require is_region(unread, cages, region), every cage in cages { unread.has(cage) }
+  require is_sealed(unread, other)
+  claim if other.overlaps(region) { other.contains(region) }
+  decreases region.bits
+
+  prove is_sealed(cages, other)
+  prove every smaller: Group {
+    every belt in unread {
+      if smaller.bits < region.bits
+          and grows_along(belt, cages, smaller, region)
+          and is_region(unread, cages, smaller)
+          and other.overlaps(region) {
+        other.contains(region)
+      }
+    }
+  } by {
+    region_is_not_split(unread, cages, smaller, other)
+    spec added = region.without(smaller)
+    prove not crosses(belt, other)
+    prove if other.overlaps(added) { other.contains(added) }
+    prove other.contains(region) by bits
+  }
+}
+
+// Reading the belts across a boundary does nothing to a region that's on one side of it.
+pub proof fn region_survives(unread: [Belt], cages: [Belt], boundary: Group, region: Group) {
+  spec still_unread = unread.filter(belt => not crosses(belt, boundary))
+
+  require is_region(unread, cages, region),
+    boundary.contains(region) or not boundary.overlaps(region)
+
+  claim is_region(still_unread, cages, region)
+
+  decreases region.bits
+
+  prove every smaller: Group {
+    every belt in unread {
+      if smaller.bits < region.bits
+          and grows_along(belt, cages, smaller, region)
+          and is_region(unread, cages, smaller) {
+        is_region(still_unread, cages, region)
+      }
+    }
+  } by {
+    region_survives(unread, cages, boundary, smaller)
+    prove not crosses(belt, boundary) by bits
+    prove still_unread.has(belt)
+    prove grows_into(still_unread, cages, smaller, region)
+  }
+}
