@@ -73,6 +73,8 @@ pub fn Machine.meter(self, belts: [Int]) -> List<Watts?> {
     if belts.has(index) { reading == @power[index] } else { reading is none }
   }
 
+  claim never panics
+
   List.filled_by(@power.size, index => if belts.has(index) { some(@power[index]) } else { none })
 }
 

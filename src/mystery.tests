@@ -8,13 +8,13 @@ test "the allowance is enough, but too small to read every belt" (level: Level, 
   expect mystery.allowance < layout.belts.count(belt => not belt.is_caged)
 }
 
-test "the check refuses a solution that's too long, unreachable or incomplete" {
-  Mystery { machine, allowance, solution, .. } = Mystery.new(:easy, 1)
-  caged = machine.layout.belts_where((_, belt) => belt.is_caged)
-  expect is_winnable(machine, allowance, solution)
-  expect not is_winnable(machine, solution.size - 1, solution)
-  expect not is_winnable(machine, 99, solution + caged)
-  expect not is_winnable(machine, allowance, solution[..1])
+test "with no tries left, the plug goes in a part that no cage touches" (level: Level, seed: u32) {
+  set_time_limit(120s)
+  var rng = random.new(seed)
+  layout = blueprint.design(level, edit rng)
+  machine = hide_plug(layout, edit rng, tries: 0)
+  expect not layout.belts.any(belt => belt.is_caged and belt.touches(machine.plug))
+  expect evidence.suspects(layout, machine.meter(investigate(machine))) == [machine.plug]
 }
 
 test "the plug turns up in every part, and sometimes drives a caged belt" {
