@@ -1,4 +1,6 @@
 // The rules of play: spending readings, drawing boundaries and making the accusation.
+part proofs/game
+
 import ./evidence { convicts, is_cleared }
 import ./group { Group }
 import ./layout { Part, Watts }

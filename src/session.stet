@@ -56,6 +56,15 @@ pub fn opening(notebook: Notebook) -> Text {
 
 // Returns none for a blank line.
 pub fn respond(edit game: Game, line: Str) -> Reply? {
+  // A line that's mistyped changes nothing, and the meter is only used on the belts that it asks
+  // for.
+  spec floor = old game.notebook.layout
+  claim if command.parse(line, floor) fails _ { identical(game, old game) }
+  claim every index, reading in game.notebook.readings {
+    reading == (old game.notebook.readings)[index]
+      or (command.parse(line, floor) returns some(:read(belts)) and belts.has(index))
+  }
+
   typed = command.parse(line, game.notebook.layout) catch mistake {
     return Reply { text: explain_mistake(mistake, game.notebook.layout) }
   }

@@ -1,0 +1,36 @@
+// Why every case can be won at the table, and not just on paper. Nothing calls this, but it's
+// proved for every mystery.
+part of game
+
+// The meter grants the solution's readings, and citing them proves the accusation.
+pub fn solution_wins(mystery: Mystery) -> Bool {
+  claim succeeds and result
+  claim terminates
+  claim never panics
+
+  var game = Game.new(mystery)
+  proof no_more_than_listed(mystery.solution, game.notebook.readings.size)
+  game.read(mystery.solution)
+  ruling = game.accuse(mystery.machine.plug, mystery.solution)
+  prove ruling.evidence == mystery.machine.meter(mystery.solution)
+  ruling.verdict == :proved
+}
+
+proof fn no_more_than_listed(belts: [Int], count: Int) {
+  claim range_list(0, count).count(index => belts.has(index)) <= belts.size
+
+  if belts.last() is some(last) {
+    spec earlier = belts[..belts.size - 1]
+    no_more_than_listed(earlier, count)
+    one_more_listed(belts, earlier, last, count)
+  }
+}
+
+proof fn one_more_listed(belts: [Int], earlier: [Int], last: Int, count: Int) {
+  require every index in belts { index == last or earlier.has(index) }
+  claim range_list(0, count).count(index => belts.has(index))
+    <= range_list(0, count).count(index => earlier.has(index))
+      + if 0 <= last < count { 1 } else { 0 }
+
+  if count > 0 { one_more_listed(belts, earlier, last, count - 1) }
+}
