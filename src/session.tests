@@ -1,6 +1,7 @@
 import random
 import ./blueprint { Level }
 import ./mystery { Mystery }
+import ./evidence
 
 // In this case the plug is in the Drum, belts 9 and 12 are caged, and there are 8 readings.
 fn new_game() -> Game { Game.new(Mystery.new(:normal, 7)) }
@@ -75,12 +76,7 @@ test "play goes on once the meter is spent" {
 }
 
 // Each turn takes a reading, clears a part or ends the game, so it can't go on for long.
-test "a player who types just what the hints say always proves the case" (
-  level: Level,
-  number: u32,
-) {
-  set_time_limit(120s)
-  var game = Game.new(Mystery.new(level, number))
+fn follow_hints_to_a_proof(edit game: Game) {
   for _ in 0..2 * game.notebook.layout.losses.size {
     suggestion = say(edit game, "hint")
     expect not suggestion.contains("luck")
@@ -94,6 +90,44 @@ test "a player who types just what the hints say always proves the case" (
   }
 
   panic("the hints went round in circles")
+}
+
+test "a player who types just what the hints say always proves the case" (
+  level: Level,
+  number: u32,
+) {
+  set_time_limit(120s)
+  var game = Game.new(Mystery.new(level, number))
+  follow_hints_to_a_proof(edit game)
+}
+
+// Some of these belts are caged, and on the smaller levels some belts and parts don't exist.
+type BeltNumber = Int where 1 <= it <= 21
+type Move = read(BeltNumber) | boundary(Group) | look
+type Moves = List<Move> where it.size <= 12
+
+test "after any moves, a hint that promises a proof leads to one" (
+  level: Level,
+  number: u32,
+  moves: Moves,
+) {
+  set_time_limit(120s)
+  var game = Game.new(Mystery.new(level, number))
+  for move in moves {
+    line = match move {
+      :read(belt) => "read {belt}"
+      :boundary(group) => "boundary {letters(group)}"
+      :look => "map"
+    }
+
+    expect respond(edit game, line)?.ends_game == false
+  }
+
+  for boundary in evidence.argument(game.notebook.layout, game.notebook.readings) {
+    game.draw(boundary)
+  }
+
+  if not say(edit game, "hint").contains("luck") { follow_hints_to_a_proof(edit game) }
 }
 
 test "a hint points out a boundary that's been paid for but not drawn" {
