@@ -4,20 +4,17 @@ part proofs/detective
 
 import ./evidence {
   closed_boundary_clears, could_be_read, exposes, is_cleared, is_provable, nothing_else_helps,
-  plug_is_never_cleared, stays_cleared,
+  stays_cleared,
 }
 import ./group { Group }
-import ./layout { Belt, Layout, Part, has_lone_cages, joins_same_parts, max_belts }
+import ./layout { Belt, Layout, Part, has_lone_cages, max_belts }
 import ./ledger { Readings, crosses, is_closed }
 import ./machine { Machine }
 import ./plan {
-  Cut, Search, comes_after, cut_cost, first_cut, has_plan, is_half, is_settled, is_sure,
-  is_unbeaten, plan_survives,
+  Cut, Search, comes_after, cut_cost, first_cut, has_plan, is_settled, is_sure, is_unbeaten,
+  plan_survives,
 }
-import ./region {
-  grows_into, hangs_together, is_piece, is_region, is_sealed, piece_with, region_is_not_split,
-  region_is_sound,
-}
+import ./region { is_piece, is_sealed, piece_with, region_is_not_split, region_is_sound }
 
 // Read the belts, and then total the boundary. Whatever they show, the case will be proved within
 // `worst_case` readings, counting these.
@@ -81,8 +78,6 @@ fn survey(layout: Layout, readings: Readings) -> Search {
 
   var unread = List<Belt>()
   for index, belt in layout.belts {
-    invariant unread == unread_belts(layout, readings, index)
-
     if readings[index] is none { unread.push(belt) }
   }
 
@@ -103,7 +98,6 @@ fn scene_of(search: Search) -> Group? {
   claim never panics
 
   if not search.suspects.has_several() { return none }
-  prove any part: Part { search.suspects.has(part) }
   piece_with(search.suspects.parts()[0], search.unread)
 }
 

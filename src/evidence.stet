@@ -6,7 +6,7 @@ import ./group { Group, group_count }
 import ./layout { Layout, Part, Watts }
 import ./ledger {
   Readings, agrees, closed_group_with_plug_is_overdrawn, crosses, hides_no_more, holds_plug,
-  is_closed, is_no_worse, is_overdrawn, overdrawn_group_has_plug,
+  is_closed, is_overdrawn, overdrawn_group_has_plug,
 }
 import ./machine { Machine }
 

@@ -3,7 +3,7 @@ part proofs/ledger
 
 import ./group { Group }
 import ./layout { Belt, Layout, Watts }
-import ./machine { Machine, net_output, output_on }
+import ./machine { Machine, output_on }
 
 // A reading for each belt, or none if it's unread.
 pub type Readings = [Watts?]

@@ -86,7 +86,6 @@ fn hide_plug(layout: Layout, edit rng: Rng, tries: Size = 100) -> Machine {
     plug = rng.below(layout.losses.size)
     machine = Machine.start(layout, plug, edit rng)
     readings = machine.meter(reachable)
-    prove could_be_read(machine, readings)
     if convicts(layout, readings, plug) { return machine }
   }
 

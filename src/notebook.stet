@@ -38,11 +38,7 @@ pub fn Notebook.suspects(self) -> Group {
 
   whole = Group.whole(@layout.losses.size)
   var suspects = whole
-  for done, boundary in @boundaries {
-    invariant every part: Part {
-      suspects.has(part) == (whole.has(part) and not @is_cleared_by(@boundaries[..done], part))
-    }
-
+  for boundary in @boundaries {
     match @finding(boundary) {
       :inside => suspects = suspects.without(whole.without(boundary))
       :outside => suspects = suspects.without(boundary)

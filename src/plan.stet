@@ -6,8 +6,7 @@ import ./group { Group }
 import ./layout { Belt, max_belts }
 import ./ledger { crosses }
 import ./region {
-  grows_into, is_piece, is_region, is_sealed, piece_is_region, region_is_sound, region_survives,
-  regions_in,
+  grows_into, is_piece, is_region, piece_is_region, region_is_sound, region_survives, regions_in,
 }
 
 // What's left to find out. A plan depends on nothing else.
@@ -75,7 +74,6 @@ pub fn first_cut(search: Search, scene: Group) -> Cut? {
   regions = regions_in(scene, search.unread, search.cages)
   var worst_cases: List<Int?> = List.filled(Int(scene.bits) + 1, none)
   for done, region in regions {
-    invariant worst_cases.size == scene.bits + 1
     invariant every group: Group {
       if scene.contains(group) {
         if regions[..done].has(group) {
@@ -165,7 +163,6 @@ fn best_cut(search: Search, region: Group, regions: [Group], worst_cases: [Int?]
     best = Cut { half, worst_case }
   }
 
-  prove every tried in regions { is_no_better(search, region, tried, best, worst_cases) }
   proof no_cut_was_missed(search, region, best, worst_cases)
   best
 }

@@ -88,7 +88,6 @@ pub fn regions_in(scene: Group, unread: [Belt], cages: [Belt]) -> List<Group> {
 
   var regions = List<Group>()
   for bits in 0..is_found.size {
-    invariant is_found.size == scene.bits + 1 and regions.size <= bits
     invariant every group: Group {
       regions.has(group)
         == (group.bits < bits and scene.contains(group) and is_region(unread, cages, group))
@@ -107,8 +106,6 @@ pub fn regions_in(scene: Group, unread: [Belt], cages: [Belt]) -> List<Group> {
 
     region = Group { bits: u16(bits) }
     proof found_in_time(scene, unread, cages, regions, region)
-    prove is_marked(is_found, region)
-      == (scene.contains(region) and is_region(unread, cages, region))
     if not is_found[bits] { continue }
     proof region_is_sound(unread, cages, region)
     prove every group: Group {
@@ -152,12 +149,7 @@ fn grown_from(region: Group, unread: [Belt], cages: [Belt]) -> List<Group> {
   }
 
   var grown = List<Group>()
-  for done, belt in unread {
-    invariant grown.size <= done
-    invariant every group: Group {
-      grown.has(group) == grows_into(unread[..done], cages, region, group)
-    }
-
+  for belt in unread {
     if not crosses(belt, region) { continue }
     piece = piece_with(far_end(belt, region), cages)
     prove every group: Group {

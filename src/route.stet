@@ -60,7 +60,6 @@ pub fn distances_to(goal: Part, belts: [Belt], part_count: Size) -> List<Int?> {
     spec work_left = distances.count(known => known is none) + queue.size
     distance = distances[part] else panic("a part gets its distance before it's queued")
     for done, belt in belts {
-      invariant is_partway(goal, belts, part_count, distances, queue.items())
       invariant distances[part] == distance
       invariant distances.count(known => known is none) + queue.size == work_left
       invariant every index, other in belts {

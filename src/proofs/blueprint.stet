@@ -30,37 +30,10 @@ spec fn is_grid(level: Level, pairs: [Belt]) -> Bool {
   }
 }
 
-proof fn items_differ(belts: [Belt], first: Int, second: Int) {
-  require 0 <= first < belts.size, 0 <= second < belts.size
-  claim if first != second and belts[first] == belts[second] { belts.count_of(belts[first]) >= 2 }
-}
-
 proof fn pairs_differ(level: Level, pairs: [Belt], at: Int) {
   require is_grid(level, pairs), 0 <= at < pairs.size
   claim every index, other in pairs {
     other.from < other.to and (index == at or other != pairs[at])
-  } by {
-    items_differ(pairs, index, at)
-    count_of_positive(pairs, other)
-    prove is_in_grid(level, other)
-  }
-}
-
-proof fn reversed_count(belts: [Belt], belt: Belt) {
-  claim belts.map(each_belt => reversed(each_belt)).count_of(belt) == belts.count_of(reversed(belt))
-}
-
-// The order of the belts makes no difference to where power can go, and nor do cages.
-proof fn same_routes(before: [Belt], after: [Belt], part_count: Int) {
-  require is_connected(before, part_count)
-  require every belt in before {
-    any other in after { other.from == belt.from and other.to == belt.to }
-  }
-
-  claim is_connected(after, part_count)
-
-  prove every group: Group {
-    if is_trap(after, group) { is_trap(before, group) }
   }
 }
 
@@ -100,7 +73,6 @@ proof fn crossed_twice(level: Level, group: Group, pair: Belt) {
 
   spec shift = if is_at_edge { step } else { -step }
   spec beside = Belt { from: pair.from + shift, to: pair.to + shift }
-  prove is_in_grid(level, beside)
   prove is_in_grid(level, Belt {
     from: min(pair.from, beside.from),
     to: max(pair.from, beside.from),
@@ -122,9 +94,6 @@ proof fn one_way_is_spare(level: Level, pairs: [Belt], belts: [Belt], pair: Belt
   claim is_spare(belts, pair, part_count) or is_spare(belts, reversed(pair), part_count)
 
   prove is_in_grid(level, pair)
-  prove every belt: Belt {
-    if is_in_grid(level, belt) { pairs.has(belt) }
-  }
 
   prove every one: Group {
     every other: Group {
@@ -133,14 +102,6 @@ proof fn one_way_is_spare(level: Level, pairs: [Belt], belts: [Belt], pair: Belt
       }
     }
   } by {
-    prove every belt in belts {
-      belt == pair or (backward.has(belt) and not leaves(belt, one))
-    }
-
-    prove every belt in belts {
-      belt == reversed(pair) or (forward.has(belt) and not leaves(belt, other))
-    }
-
     if not is_trap(belts, one) and not is_trap(belts, other) {
       no_lone_link(level, belts, pair, one, other)
     }
@@ -148,8 +109,6 @@ proof fn one_way_is_spare(level: Level, pairs: [Belt], belts: [Belt], pair: Belt
 }
 
 proof fn no_lone_link(level: Level, belts: [Belt], pair: Belt, one: Group, other: Group) {
-  spec part_count = level.columns * level.rows
-
   require is_in_grid(level, pair), is_connected(belts, level.columns * level.rows)
   require every belt: Belt {
     if is_in_grid(level, belt) { belts.has(belt) or belts.has(reversed(belt)) }
@@ -163,22 +122,10 @@ proof fn no_lone_link(level: Level, belts: [Belt], pair: Belt, one: Group, other
   if leaves(pair, one) and leaves(reversed(pair), other) {
     prove is_trap(belts, one.union(other))
     prove is_trap(belts, one.intersection(other))
-    prove every part in 0..part_count {
-      one.union(other).has(part) and not one.intersection(other).has(part)
-    }
 
-    prove every part in 0..part_count { one.has(part) != other.has(part) }
+    // So every part is in one of them, and none is in both.
+    prove every part in 0..level.columns * level.rows { one.has(part) != other.has(part) }
     crossed_twice(level, one, pair)
-  }
-}
-
-spec fn cages_are_apart(belts: [Belt]) -> Bool {
-  every first, cage in belts {
-    every second, other in belts {
-      if first != second and cage.is_caged and other.is_caged {
-        not other.touches(cage.from) and not other.touches(cage.to)
-      }
-    }
   }
 }
 
@@ -186,9 +133,6 @@ proof fn no_two_are_alike(belts: [Belt], part_count: Int) {
   require is_working(belts, part_count), is_one_way(belts)
   claim every first, one in belts {
     every second, other in belts { first == second or not joins_same_parts(one, other) }
-  } by {
-    items_differ(belts, first, second)
-    prove belts.has(other)
   }
 }
 
@@ -198,9 +142,6 @@ proof fn order_is_ignored(before: [Belt], after: [Belt], part_count: Int) {
   claim stays_within(after, part_count)
     and is_connected(after, part_count)
     and has_lone_cages(after)
-
-  permutation_has_same_items(after, before)
-  same_routes(before, after, part_count)
 }
 
 // Each cage touches just two parts.

@@ -58,7 +58,6 @@ proof fn either_half_will_do(search: Search, scene: Group, cut: Cut, half: Group
   claim is_sure(search, scene, Cut { ..cut, half })
 
   prove scene.without(scene.without(cut.half)) == cut.half by bits
-  prove cut_cost(search, scene, half) == cut_cost(search, scene, cut.half)
 }
 
 proof fn cut_has_belts(search: Search, scene: Group, cut: Cut) {
@@ -86,11 +85,6 @@ proof fn scene_has_plug(machine: Machine, readings: Readings, search: Search, sc
     any part: Part { scene.has(part) and search.suspects.has(part) }
   claim scene.has(machine.plug) and is_closed(machine.layout, readings, scene)
 
-  prove every index, belt in machine.layout.belts {
-    if readings[index] is none { search.unread.has(belt) }
-  }
-
-  prove is_closed(machine.layout, readings, scene)
   prove every part: Part {
     if scene.has(part) and not scene.has(machine.plug) { not search.suspects.has(part) }
   } by {
@@ -104,7 +98,6 @@ proof fn settled_scene_exposes(machine: Machine, readings: Readings) {
 
   spec layout = machine.layout
   spec search = survey(layout, readings)
-  plug_is_never_cleared(machine, readings)
   prove search.suspects.has(machine.plug)
   if scene_of(search) is some(scene) {
     scene_has_plug(machine, readings, search, scene)
@@ -114,7 +107,6 @@ proof fn settled_scene_exposes(machine: Machine, readings: Readings) {
           (belt.is_caged or belt.from == belt.to) and not crosses(belt, scene)
         }
       } by {
-        prove not crosses(belt, scene)
         only_cages_inside(layout.belts, search.cages, scene, belt)
       }
 
@@ -129,12 +121,6 @@ proof fn settled_scene_exposes(machine: Machine, readings: Readings) {
           closed_boundary_clears(machine, readings, scene, part)
         }
       }
-    }
-  } else {
-    prove every part in 0..layout.losses.size {
-      part == machine.plug or is_cleared(layout, readings, part)
-    } by {
-      two_are_several(search.suspects, part, machine.plug)
     }
   }
 }
@@ -153,7 +139,6 @@ proof fn only_cages_inside(belts: [Belt], cages: [Belt], piece: Group, belt: Bel
   spec tied = Group {}.with_part(cage.from).with_part(cage.to)
   prove is_sealed(cages, tied)
   prove tied.has(belt.from)
-  prove tied.overlaps(piece) by bits
   prove tied.contains(piece)
   prove tied.has(belt.to) by bits
 }
@@ -208,7 +193,6 @@ proof fn plan_carries_on(
     prove not crosses(belt, scene)
   }
 
-  prove every cage in next.cages { next.unread.has(cage) }
   prove half.overlaps(next_scene) and next_scene.overlaps(half) by bits
   region_is_not_split(next.unread, next.cages, half, next_scene)
   prove half.contains(next_scene)

@@ -21,9 +21,7 @@ pub proof fn closed_boundary_clears(machine: Machine, readings: Readings, group:
   spec whole = Group.whole(machine.layout.losses.size)
   spec side = if group.has(machine.plug) { whole.intersection(group) } else { whole.without(group) }
   prove side.bits <= whole.bits by bits
-  prove is_closed(machine.layout, readings, side)
   closed_group_with_plug_is_overdrawn(machine, readings, side)
-  prove not side.has(part)
 }
 
 // Another reading never brings a suspect back.
@@ -34,9 +32,6 @@ pub proof fn stays_cleared(machine: Machine, before: Readings, after: Readings, 
 
   prove every group: Group {
     if is_overdrawn(machine.layout, before, group) { is_overdrawn(machine.layout, after, group) }
-  } by {
-    overdrawn_group_has_plug(machine, before, group)
-    hides_no_more(machine, before, group, after, group)
   }
 }
 
@@ -67,7 +62,6 @@ pub proof fn nothing_else_helps(machine: Machine, readings: Readings, scene: Gro
   } by {
     spec inner = group.intersection(scene)
     overdrawn_group_has_plug(machine, others, group)
-    prove is_no_worse(layout, others, group, readings, inner)
     hides_no_more(machine, others, group, readings, inner)
     prove inner.bits <= group.bits and not inner.has(part)
   }

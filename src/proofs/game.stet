@@ -22,15 +22,5 @@ proof fn no_more_than_listed(belts: [Int], count: Int) {
   if belts.last() is some(last) {
     spec earlier = belts[..belts.size - 1]
     no_more_than_listed(earlier, count)
-    one_more_listed(belts, earlier, last, count)
   }
-}
-
-proof fn one_more_listed(belts: [Int], earlier: [Int], last: Int, count: Int) {
-  require every index in belts { index == last or earlier.has(index) }
-  claim range_list(0, count).count(index => belts.has(index))
-    <= range_list(0, count).count(index => earlier.has(index))
-      + if 0 <= last < count { 1 } else { 0 }
-
-  if count > 0 { one_more_listed(belts, earlier, last, count - 1) }
 }

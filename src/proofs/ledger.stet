@@ -119,7 +119,6 @@ pub proof fn hides_no_more(
   claim is_overdrawn(layout, readings, group)
 
   parts_balance(machine, first, layout.losses.size)
-  parts_balance(machine, group, layout.losses.size)
   unread_output_is_no_more(machine, first_readings, first, readings, group, layout.belts.size)
 }
 

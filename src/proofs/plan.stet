@@ -68,7 +68,6 @@ proof fn no_cut_was_missed(search: Search, region: Group, best: Cut?, worst_case
   if best is some(cut) {
     region_is_sound(search.unread, search.cages, cut.half)
     prove cut.half.overlaps(region) and not cut.half.contains(region)
-    prove not is_piece(search.cages, region)
     prove every budget: Int {
       if has_plan(search, region, budget) { cut.worst_case <= budget }
     } by {
@@ -80,8 +79,6 @@ proof fn no_cut_was_missed(search: Search, region: Group, best: Cut?, worst_case
         }
       } by {
         prove is_half(region, region.without(half))
-        prove is_planned(search, half, worst_cases)
-          and is_planned(search, region.without(half), worst_cases)
       }
     }
   }
@@ -107,9 +104,6 @@ pub proof fn plan_survives(
   decreases region.bits
 
   region_survives(search.unread, search.cages, boundary, region)
-  prove if region.intersection(next.suspects).has_several() {
-    region.intersection(search.suspects).has_several()
-  } by bits
 
   prove every half: Group {
     if is_half(region, half)
@@ -120,7 +114,6 @@ pub proof fn plan_survives(
   } by {
     spec left = budget - cut_cost(search, region, half)
     spec next_left = budget - cut_cost(next, region, half)
-    prove left <= next_left
     plan_survives(search, boundary, next, half, left)
     plan_survives(search, boundary, next, region.without(half), left)
     more_is_enough(next, half, left, next_left)

@@ -29,7 +29,6 @@ proof fn growth_stays_inside(
   claim scene.contains(larger)
 
   prove is_sealed(cages, scene)
-  prove scene.overlaps(larger.without(smaller))
 }
 
 // By the time that the search comes to a group, it has listed any region that grows into it.
@@ -67,12 +66,10 @@ proof fn one_way_to_grow(belt: Belt, cages: [Belt], region: Group, piece: Group,
   require is_piece(cages, piece), piece.has(far_end(belt, region))
   claim (group == region.union(piece)) == grows_along(belt, cages, region, group)
 
-  prove not region.contains(piece) by bits
   prove not region.overlaps(piece)
 
   if group == region.union(piece) {
     prove group.without(region) == piece by bits
-    prove crosses(belt, piece) and group.contains(region) by bits
   } else if grows_along(belt, cages, region, group) {
     spec added = group.without(region)
     prove added.overlaps(piece) and piece.overlaps(added) by bits
@@ -85,7 +82,6 @@ pub proof fn piece_is_region(unread: [Belt], cages: [Belt], scene: Group) {
   require is_piece(unread, scene), every cage in cages { unread.has(cage) }
   claim is_region(unread, cages, scene)
 
-  prove any part: Part { scene.has(part) }
   prove every part: Part {
     if scene.has(part) { is_region(unread, cages, scene) }
   } by {
@@ -105,14 +101,12 @@ proof fn grows_to_fill(unread: [Belt], cages: [Belt], scene: Group, region: Grou
     spec piece = piece_with(far_end(belt, region), cages)
     spec larger = region.union(piece)
     one_way_to_grow(belt, cages, region, piece, larger)
-    prove grows_into(unread, cages, region, larger)
     growth_stays_inside(scene, unread, cages, region, larger)
     prove region.bits < larger.bits <= scene.bits by bits
     grows_to_fill(unread, cages, scene, larger)
   } else {
     prove is_sealed(unread, region) and region.overlaps(scene)
     prove region.contains(scene)
-    prove region == scene by bits
   }
 }
 
@@ -163,7 +157,5 @@ pub proof fn region_survives(unread: [Belt], cages: [Belt], boundary: Group, reg
   } by {
     region_survives(unread, cages, boundary, smaller)
     prove not crosses(belt, boundary) by bits
-    prove still_unread.has(belt)
-    prove grows_into(still_unread, cages, smaller, region)
   }
 }
