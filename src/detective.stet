@@ -7,7 +7,7 @@ import ./evidence {
   stays_cleared,
 }
 import ./group { Group }
-import ./layout { Belt, Layout, Part, has_lone_cages, max_belts }
+import ./layout { Belt, Layout, Part, has_lone_cages, max_belts, max_parts }
 import ./ledger { Readings, crosses, is_closed }
 import ./machine { Machine }
 import ./plan {
@@ -19,6 +19,9 @@ import ./region { is_piece, is_sealed, piece_with, region_is_not_split, region_i
 // Read the belts, and then total the boundary. Whatever they show, the case will be proved within
 // `worst_case` readings, counting these.
 pub data Lead { boundary: Group, belts: List<Int>, worst_case: Int }
+
+// No worst case comes near this. It only shows that adding to one can't overflow.
+pub const loose_limit = max_belts << max_parts
 
 // The readings come from a case that could have been set.
 pub spec fn is_fair(machine: Machine, readings: Readings) -> Bool {
@@ -32,7 +35,7 @@ pub fn best_lead(layout: Layout, readings: Readings) -> Lead? {
 
   // A lead asks for something, and only for belts that can be reached and haven't been read.
   claim if result is some(lead) {
-    1 <= lead.belts.size <= lead.worst_case <= 1 << 22
+    1 <= lead.belts.size <= lead.worst_case <= loose_limit
       and every index in lead.belts { layout.can_reach(index) and readings[index] is none }
   }
 

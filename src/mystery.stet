@@ -1,7 +1,7 @@
 // Sets a case: a machine, and an allowance of readings that's enough to expose it.
 import random { Rng }
 import ./blueprint { Level, is_playable }
-import ./detective { best_lead, lead_keeps_its_word, readings_needed }
+import ./detective { best_lead, is_fair, lead_keeps_its_word, readings_needed }
 import ./evidence {
   closed_boundary_clears, convicts, could_be_read, exposes, is_cleared, is_provable,
 }
@@ -20,6 +20,9 @@ pub type Mystery {
   claim @allowance == allowance_for(@level, @machine.layout)
   // The reachable belts and the allowance are always enough.
   claim is_winnable(@machine, @allowance, @solution)
+  // That takes no luck: the detective's claims apply to this case, and its worst case is allowed
+  // for.
+  claim is_fair(@machine, @machine.meter([])) and readings_at_worst(@machine.layout) <= @allowance
 
 // The belts can be reached, are within the allowance, and clear every part but the plugged one.
 pub spec fn is_winnable(machine: Machine, allowance: Int, solution: [Int]) -> Bool {
@@ -66,7 +69,7 @@ fn allowance_for(level: Level, layout: Layout) -> Size {
 }
 
 fn readings_at_worst(layout: Layout) -> Size {
-  claim result <= 1 << 22
+  claim result <= detective.loose_limit
   claim terminates
   claim never panics
 
