@@ -9,6 +9,8 @@
 - **Is the promise itself evidence?** No. A part that's driven by a caged belt could never be told
   from the part that drives it, so the plug is never there. A player may use that to choose
   readings, but only readings clear a part.
+- **Does the case number give the plug away?** Only to a player who has played that case before, or
+  runs it again to see. Rule 6 is taken to allow printing it.
 
 ## Rules that must always hold
 1. Power balances exactly at every part except the plugged one.
@@ -25,6 +27,8 @@
 - A run plays one case. A level and a case number, from 0 to 4,294,967,295, always give the same one.
 - The allowance is the worst case of the best plan that halves the floor by closed boundaries, plus one
   spare reading on easy and normal. It depends on the map alone. A clever player can need fewer.
+- The plug is drawn at random, and drawn again if the cages would hide it. After 100 such draws it goes
+  in the first part that no cage touches.
 - Every belt carries some power, but the verdict allows that an unread one might carry 0 W.
 - A request for several belts is granted whole or not at all. A belt that was read is free to read again.
 - The map and the list of suspects only cross off what the player's own boundaries clear. The verdict

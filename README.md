@@ -34,25 +34,41 @@ The boundary comes out like this:
 
 ## How sure it is
 
-**Proved:**
+**Proved, about the books:**
 - Power balances exactly at every part but the plugged one, which makes up all of the losses.
-- The readings in your notebook are true. They never exceed the allowance or include a caged belt,
-  and a request for readings that's refused changes nothing.
+- The readings in your notebook are true. They never exceed the allowance or include a caged belt.
+- A request for readings is granted exactly when its belts can be reached and the allowance covers
+  the new ones. One that's refused, or a line that isn't understood, changes nothing.
 - Once every belt across a boundary is read, its total is exactly 0 W, or the plug's whole power if
-  the plug is inside. Read or not, a boundary never blames a group of honest parts or clears the cheat.
+  the plug is inside, and it says which side has the plug. It also decides sooner, whenever one side
+  is known to give more than it gets. It never blames a group of honest parts or clears the cheat.
+- The suspects are just the parts that your boundaries haven't cleared, and the cheat stays among them.
 - You can cite just the readings that you took. An accusation is proved exactly when those that you
   cite clear every other part, by some boundary that leaves the part out and gives more than it gets.
 - An honest part is never convicted, and an accusation of the cheat is never called wrong.
 
-**Checked each time a case is set:** a detective who sees only the map and its own readings proves
-the case within the allowance, from reachable belts.
+**Proved, about winning:**
+- Setting a case always ends, and never crashes, for every level and case number.
+- Every case has a solution whose readings the meter grants, and which gets the verdict "proved".
+- It takes no luck. A detective who sees only the map and its own readings proves the case within the
+  allowance, and would wherever else on that map a plug could be set. After any readings of yours, it
+  still needs no more than the worst case that it states, though you may not have that many left.
+
+**Proved, about the secret:**
+- The map is settled before the plug is placed, and the allowance goes by the level and the map alone.
+- Two games that look the same give the same reply to any line, wherever their plugs are, unless the
+  meter shows different readings or the line is an accusation that ends them. The opening is made
+  from the notebook alone. The proof says nothing about how long a reply takes.
 
 **Only tested:**
-- That this check never fails, and that the detective would win wherever else a plug could be set.
+- That the program prints nothing but the case's number, the opening and those replies, and stops at
+  the accusation.
 - That boundaries miss nothing: a part that isn't cleared really could hold the plug. This is
   compared with a model that searches for power on the unread belts.
-- That a request for readings within the rules is granted, and a boundary that can decide does.
-- Reading commands, crossing off suspects, the hints, and all that's printed.
+- Understanding what you type, turning the detective's leads into hints, and the wording and drawing
+  of all that's printed, including that none of these crashes.
+- That belts join neighbors and all carry power, that the allowance is too small to read them all, and
+  that a case number keeps its case.
 
-Nothing that's printed before the accusation can give the plug away, as it's all made from the
-notebook in src/notebook.stet. That's a matter of design, with no proof.
+The proofs take Stet's own libraries as correct, and suppose that memory doesn't run out. The longer
+ones are in src/proofs/.
