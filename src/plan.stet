@@ -59,7 +59,8 @@ pub spec fn is_unbeaten(search: Search, region: Group, worst_case: Int) -> Bool 
 // The first cut of the best plan, or none if the scene is settled.
 pub fn first_cut(search: Search, scene: Group) -> Cut? {
   proved require is_piece(search.unread, scene), search.unread.size <= max_belts
-  proved require every cage in search.cages { search.unread.has(cage) }
+  proved require search.cages.size <= max_belts,
+    every cage in search.cages { search.unread.has(cage) }
   claim (result is none) == is_settled(search, scene)
   claim if result is some(cut) {
     is_sure(search, scene, cut)

@@ -3,7 +3,7 @@
 part proofs/region
 
 import ./group { Group }
-import ./layout { Belt, Part }
+import ./layout { Belt, Part, max_belts }
 import ./ledger { crosses }
 
 pub spec fn is_sealed(belts: [Belt], group: Group) -> Bool {

@@ -79,7 +79,7 @@ proof fn one_way_to_grow(belt: Belt, cages: [Belt], region: Group, piece: Group,
 }
 
 pub proof fn piece_is_region(unread: [Belt], cages: [Belt], scene: Group) {
-  require is_piece(unread, scene), every cage in cages { unread.has(cage) }
+  require is_piece(unread, scene), cages.size <= max_belts, every cage in cages { unread.has(cage) }
   claim is_region(unread, cages, scene)
 
   prove every part: Part {
@@ -91,7 +91,7 @@ pub proof fn piece_is_region(unread: [Belt], cages: [Belt], scene: Group) {
 }
 
 proof fn grows_to_fill(unread: [Belt], cages: [Belt], scene: Group, region: Group) {
-  require is_piece(unread, scene), every cage in cages { unread.has(cage) }
+  require is_piece(unread, scene), cages.size <= max_belts, every cage in cages { unread.has(cage) }
   require scene.contains(region), is_region(unread, cages, region)
   claim is_region(unread, cages, scene)
   decreases scene.bits - region.bits
