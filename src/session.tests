@@ -67,6 +67,18 @@ test "a boundary that balances crosses off its own parts" {
   expect say(edit game, "notes").contains("\nBoundary around C: clear\n")
 }
 
+test "a boundary with a cage going in and one coming out asks for no readings" {
+  var game = new_game()
+  expect not say(edit game, "b gkl").contains(": read ")
+}
+
+test "a boundary asks for no readings that could only take it further from being decided" {
+  // Only a caged belt drives the Hub, and it already gives out more than the plug supplies.
+  var game = Game.new(Mystery.new(:normal, 13))
+  _ = say(edit game, "r 12")
+  expect not say(edit game, "b h").contains(": read ")
+}
+
 test "play goes on once the meter is spent" {
   var game = new_game()
   _ = say(edit game, "r 1 2 3 4 5 6 7 8")
