@@ -1,4 +1,8 @@
-import ./layout { Part }
+import random
+import ./blueprint { Level }
+import ./group { group_count }
+import ./layout { Part, Watts, max_watts }
+import ./machine { Machine }
 import ./samples { sample_layout, sample_readings }
 
 fn sample_sheet(parts: [Part], belts: [Int]) -> Text {
@@ -44,4 +48,47 @@ test conclusion {
   [4], [6, 7]          => "At most 12 W come from nowhere, but the plug supplies 21 W. It's outside."
   [2, 5], []           => "Undecided. To close the books: read 3 7"
   [1, 2], [1, 5]       => "At least 9 W come from nowhere, whatever else goes out. The plug is inside."
+}
+
+// A total only goes one way with each reading, so it's enough to try the meter's two extremes.
+fn could_decide(layout: Layout, take readings: List<Watts?>, group: Group, belts: [Int]) -> Bool {
+  [index, ..] = belts else return finding(layout, readings, group) != :undecided
+  for watts in [0, max_watts] {
+    readings[index] = watts
+    if could_decide(layout, readings, group, belts[1..]) { return true }
+  }
+
+  false
+}
+
+test "an undecided boundary asks for readings exactly when they could decide it" (
+  level: Level,
+  seed: u32,
+) {
+  set_time_limit(120s)
+  var rng = random.new(seed)
+  layout = blueprint.design(level, edit rng)
+  machine = Machine.start(layout, rng.below(layout.losses.size), edit rng)
+  for _ in 0..50 {
+    share_read = rng.float()
+    var taken = List<Int>()
+    for index in 0..layout.belts.size {
+      if layout.can_reach(index) and rng.chance(share_read) { taken.push(index) }
+    }
+
+    readings = machine.meter(taken)
+    group = Group { bits: u16(rng.below(group_count(layout.losses.size))) }
+    if finding(layout, readings, group) != :undecided { continue }
+
+    untried = layout.belts_where((index, belt) => {
+      crosses(belt, group) and not belt.is_caged and not taken.has(index)
+    })
+
+    (_, asked_for) = write_up(layout, readings, group).cut_text(": read ")
+    if could_decide(layout, readings, group, untried) {
+      expect asked_for == numbers(untried)
+    } else {
+      expect asked_for is none
+    }
+  }
 }
