@@ -34,6 +34,8 @@
 - The map and the list of suspects only cross off what the player's own boundaries clear. The verdict
   tries every boundary, drawn or not.
 - A boundary is kept, and is written up again when a reading decides it.
+- An undecided boundary asks for readings only if some result of theirs would decide it. That goes by
+  its own figures, and not by what other boundaries have shown or how many readings are left.
 - An accusation that cites an unread belt, or has nothing after the part, is refused, and play goes on.
 - Hints are free, and use only what the player knows.
 - A part can be named by its letter or its name, in either case. In a boundary, letters can be run

@@ -2,7 +2,7 @@
 part proofs/ledger
 
 import ./group { Group }
-import ./layout { Belt, Layout, Watts }
+import ./layout { Belt, Layout, Watts, max_watts }
 import ./machine { Machine, output_on }
 
 // A reading for each belt, or none if it's unread.
@@ -118,6 +118,43 @@ pub fn holds_plug(layout: Layout, readings: Readings, group: Group) -> Bool {
   }
 
   unexplained(layout, readings, group) > 0
+}
+
+// The later readings keep the earlier ones, and add none from a caged belt.
+pub spec fn could_follow(layout: Layout, earlier: Readings, later: Readings) -> Bool {
+  later.size == earlier.size and every index, reading in earlier {
+    later[index] == reading or (reading is none and layout.can_reach(index))
+  }
+}
+
+// Whether more readings could show that the group holds the plug. It supposes the best of each belt
+// that can still be read: that nothing comes in by it, or that as much as possible goes out.
+pub fn could_be_caught(layout: Layout, readings: Readings, group: Group) -> Bool {
+  require readings.size == layout.belts.size
+  claim result == any later: List<Watts?> {
+    could_follow(layout, readings, later) and is_overdrawn(layout, later, group)
+  }
+
+  var best = List<Watts?>()
+  for index, belt in layout.belts {
+    hoped_for: Watts = if leaves(belt, group) { max_watts } else { 0 }
+    best.push(if belt.is_caged { readings[index] } else { readings[index] else hoped_for })
+  }
+
+  holds_plug(layout, best, group)
+}
+
+// Whether more readings could show that either side of the boundary holds the plug.
+pub fn could_be_decided(layout: Layout, readings: Readings, group: Group) -> Bool {
+  require readings.size == layout.belts.size
+  claim result == any later: List<Watts?> {
+    could_follow(layout, readings, later)
+      and (is_overdrawn(layout, later, group)
+        or is_overdrawn(layout, later, outside(layout, group)))
+  }
+
+  rest = Group.whole(layout.losses.size).without(group)
+  could_be_caught(layout, readings, group) or could_be_caught(layout, readings, rest)
 }
 
 // There's just one plug, so a group is clear when the rest of the machine holds it.

@@ -1,7 +1,9 @@
 // Writes out the books for one boundary, and what they show.
 import ./group { Group }
 import ./layout { Layout, letter }
-import ./ledger { Readings, crosses, enters, finding, leaves, losses_inside, unexplained }
+import ./ledger {
+  Readings, could_be_decided, crosses, enters, finding, leaves, losses_inside, unexplained,
+}
 
 pub fn letters(group: Group) -> Text { group.parts().map(part => letter(part)).join(" ") }
 
@@ -34,7 +36,8 @@ pub fn write_up(layout: Layout, readings: Readings, group: Group) -> Text {
     :inside => "At least {total} W come from nowhere, whatever else goes out. The plug is inside."
     :outside if unread.is_empty() => "The books balance. The plug is outside."
     :outside => "At most {total} W come from nowhere, but the plug supplies {layout.losses.sum()} W. It's outside."
-    :undecided => what_is_missing(layout, unread)
+    :undecided if could_be_decided(layout, readings, group) => what_is_missing(layout, unread)
+    :undecided => "Undecided, and caged belts will keep it so. Try another boundary."
   })
 
   lines.join("\n")
@@ -42,10 +45,6 @@ pub fn write_up(layout: Layout, readings: Readings, group: Group) -> Text {
 
 fn what_is_missing(layout: Layout, unread: [Int]) -> Text {
   reachable = unread.filter(index => layout.can_reach(index))
-  if reachable.is_empty() {
-    return "Undecided, and the rest is caged. Try another boundary."
-  }
-
   if reachable.size == unread.size {
     return "Undecided. To close the books: read {numbers(unread)}"
   }

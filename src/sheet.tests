@@ -35,7 +35,7 @@ test "an open boundary says which belts are missing" {
 test "a boundary that only a cage keeps open says so" {
   // This is the sample with 20 W more going round A, B, E and D.
   sheet = write_up(sample_layout(), [29, none, 16, none, none, none, none], Group.of([1]))
-  expect sheet.ends_with("Undecided, and the rest is caged. Try another boundary.")
+  expect sheet.ends_with("Undecided, and caged belts will keep it so. Try another boundary.")
 }
 
 fn conclusion(parts: [Part], belts: [Int]) -> Text {
