@@ -160,6 +160,15 @@ test "a hint admits it when readings have been wasted" {
   expect say(edit game, "hint").starts_with("I see no sure way")
 }
 
+test "a hint doesn't throw away a win that's still sure" {
+  // That leaves B, E and F, and one reading. A caged belt drives B, and belt 7 goes from E to F.
+  var game = Game.new(Mystery.new(:easy, 21))
+  _ = say(edit game, "r 2 3 5 6 8 9")
+  _ = say(edit game, "b bef")
+  expect say(edit game, "hint").ends_with("\n  read 7")
+  follow_hints_to_a_proof(edit game)
+}
+
 // Two cases with the same map, and their plugs in different parts.
 fn twin_cases(level: Level, seed: u32) -> (Mystery, Mystery) {
   var rng = random.new(seed)
