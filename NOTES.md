@@ -37,7 +37,9 @@
 - An undecided boundary asks for readings only if some result of theirs would decide it. That goes by
   its own figures, and not by what other boundaries have shown or how many readings are left.
 - An accusation that cites an unread belt, or has nothing after the part, is refused, and play goes on.
-- Hints are free, and use only what the player knows.
+- Hints are free, and use only what the player knows, which includes that the case can be proved.
+- A hint follows the plan while all of it fits. After that it checks each suspect in turn if that fits,
+  by reading the suspect's own belts. Otherwise it gambles, but always leaves enough to check one.
 - A part can be named by its letter or its name, in either case. In a boundary, letters can be run
   together, but a name comes first, so `cam` is the Cam. `boundary all` is the whole machine.
 - Any accusation reveals the plug and every belt's power. `quit` and the end of input reveal nothing.

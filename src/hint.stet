@@ -1,6 +1,9 @@
 // Suggests a next move, from the notebook alone.
-import ./detective { best_lead }
+import ./detective { Lead, best_lead }
 import ./evidence { argument }
+import ./group { Group }
+import ./layout { Layout, Part }
+import ./ledger { Readings, could_be_caught }
 import ./notebook { Notebook }
 import ./sheet { letters, numbers }
 
@@ -16,15 +19,49 @@ pub fn hint(notebook: Notebook) -> Text {
     else return "You have all that you need:\n  accuse {letters(suspects)} all"
 
   left = notebook.readings_left()
-  if lead.belts.size > left {
+  if lead.worst_case > left { return hint_when_short(notebook, lead) }
+  needed = lead.worst_case.with_noun("more reading", "more readings")
+  "You can still prove it in {needed} at most. Try:\n{steps(lead.boundary, lead.belts)}"
+}
+
+// The detective's plan doesn't fit, and its first step may be worth nothing by itself. So that's
+// only taken if it leaves enough readings to check some suspect.
+fn hint_when_short(notebook: Notebook, lead: Lead) -> Text {
+  left = notebook.readings_left()
+  checks = spot_checks(notebook.layout, notebook.readings)
+  cheapest = checks.min_by(check => check.belts.size) else panic("the cheat can always be caught")
+  if cheapest.belts.size > left {
     return "I see no sure way with so few readings. You may need luck, or a fresh start."
   }
 
-  outlook = if lead.worst_case <= left {
-    "You can still prove it in {lead.worst_case.with_noun("more reading", "more readings")} at most. Try:"
-  } else {
-    "The surest way may take {lead.worst_case} readings, and you have {left}. With luck:"
+  first_check = steps(Group.of([cheapest.suspect]), cheapest.belts)
+  if Set.of(checks.flat_map(check => check.belts)).size <= left {
+    return "You still have enough readings to check each suspect in turn. Try:\n{first_check}"
   }
 
-  "{outlook}\n  boundary {letters(lead.boundary)}\n  read {numbers(lead.belts)}"
+  outlook = "My plan may take {lead.worst_case} readings, and you have {left}. With luck:"
+  if checks.any(check => Set.of(lead.belts).union(Set.of(check.belts)).size <= left) {
+    "{outlook}\n{steps(lead.boundary, lead.belts)}"
+  } else {
+    "{outlook}\n{first_check}"
+  }
+}
+
+fn steps(boundary: Group, belts: [Int]) -> Text {
+  "  boundary {letters(boundary)}\n  read {numbers(belts)}"
+}
+
+// If the suspect is the cheat, reading these belts proves it.
+data SpotCheck { suspect: Part, belts: List<Int> }
+
+// Leaves out any suspect that its own belts could never convict, as no case has its plug there.
+fn spot_checks(layout: Layout, readings: Readings) -> List<SpotCheck> {
+  evidence.suspects(layout, readings)
+    .filter(suspect => could_be_caught(layout, readings, Group.of([suspect])))
+    .map(suspect => SpotCheck {
+      suspect,
+      belts: layout.belts_where((index, belt) => {
+        belt.touches(suspect) and not belt.is_caged and readings[index] is none
+      }),
+    })
 }

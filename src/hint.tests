@@ -41,6 +41,34 @@ fn plodder_wins(take game: Game) -> Bool {
   evidence.suspects(layout, game.notebook.readings).size == 1
 }
 
+test "when the plan doesn't fit, a hint's gamble leaves enough to check a suspect" {
+  set_time_limit(120s)
+  var gambles = 0
+  for number in 0..50 {
+    mystery = Mystery.new(:normal, u32(number))
+    layout = mystery.machine.layout
+    var rng = random.new(number)
+    for _ in 0..10 {
+      var game = late_game(mystery, edit rng)
+      suspects = evidence.suspects(layout, game.notebook.readings)
+      for boundary in evidence.argument(layout, game.notebook.readings) { game.draw(boundary) }
+      (_, some(gamble)) = hint(game.notebook).cut_text("With luck:") else continue
+      for line in gamble.lines() { _ = session.respond(edit game, line) }
+      gambles += 1
+
+      expect suspects.any(part => {
+        unread = layout.belts_where((index, belt) => {
+          belt.touches(part) and not belt.is_caged and game.notebook.readings[index] is none
+        })
+
+        unread.size <= game.notebook.readings_left()
+      })
+    }
+  }
+
+  expect gambles > 0
+}
+
 // Only about one such game in a thousand is hard to get right, so it takes many.
 test "late in a game, the hints win whenever metering every suspect would" {
   set_time_limit(120s)

@@ -154,7 +154,7 @@ test "a hint admits it when readings have been wasted" {
   var game = new_game()
   _ = say(edit game, "r 1 2 7 8 13 14")
   _ = say(edit game, "b bcdghkl")
-  expect say(edit game, "hint").starts_with("The surest way may take 5 readings, and you have 2.")
+  expect say(edit game, "hint").starts_with("My plan may take 5 readings, and you have 2.")
   _ = say(edit game, "r 3 15")
   _ = say(edit game, "b cdghk")
   expect say(edit game, "hint").starts_with("I see no sure way")
