@@ -3,7 +3,7 @@
 part proofs/evidence
 
 import ./group { Group, group_count }
-import ./layout { Layout, Part, Watts }
+import ./layout { Layout, Part, Watts, has_lone_cages }
 import ./ledger {
   Readings, agrees, closed_group_with_plug_is_overdrawn, crosses, hides_no_more, holds_plug,
   is_closed, is_overdrawn, overdrawn_group_has_plug,

@@ -1,9 +1,10 @@
 // Suggests a next move, from the notebook alone.
-import ./detective { Lead, best_lead }
-import ./evidence { argument }
+import ./detective { Lead, best_lead, is_fair }
+import ./evidence { argument, own_belts_convict }
 import ./group { Group }
-import ./layout { Layout, Part }
-import ./ledger { Readings, could_be_caught }
+import ./layout { Layout, Part, Watts }
+import ./ledger { Readings, agrees, could_be_caught, could_follow, is_overdrawn }
+import ./machine { Machine }
 import ./notebook { Notebook }
 import ./sheet { letters, numbers }
 
@@ -56,8 +57,43 @@ data SpotCheck { suspect: Part, belts: List<Int> }
 
 // Leaves out any suspect that its own belts could never convict, as no case has its plug there.
 fn spot_checks(layout: Layout, readings: Readings) -> List<SpotCheck> {
+  require readings.size == layout.belts.size
+
+  // The cheat is never left out.
+  claim every machine: Machine {
+    if machine.layout == layout and is_fair(machine, readings) {
+      any check in result { check.suspect == machine.plug }
+    }
+  } by {
+    spec later = machine.meter(
+      range_list(0, layout.belts.size)
+        .filter(index => readings[index] is not none or layout.can_reach(index))
+    )
+    own_belts_convict(machine, later)
+    prove could_follow(layout, readings, later)
+  }
+
+  // Once its belts are read, a boundary around it shows the plug.
+  claim every machine: Machine {
+    every check in result {
+      every later: List<Watts?> {
+        if machine.layout == layout
+            and is_fair(machine, readings)
+            and check.suspect == machine.plug
+            and agrees(machine, later)
+            and (every index, reading in later {
+              reading is not none or (readings[index] is none and not check.belts.has(index))
+            }) {
+          is_overdrawn(layout, later, Group {}.with_part(machine.plug))
+        }
+      }
+    }
+  } by {
+    own_belts_convict(machine, later)
+  }
+
   evidence.suspects(layout, readings)
-    .filter(suspect => could_be_caught(layout, readings, Group.of([suspect])))
+    .filter(suspect => could_be_caught(layout, readings, Group {}.with_part(suspect)))
     .map(suspect => SpotCheck {
       suspect,
       belts: layout.belts_where((index, belt) => {

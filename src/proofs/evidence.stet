@@ -66,3 +66,35 @@ pub proof fn nothing_else_helps(machine: Machine, readings: Readings, scene: Gro
     prove inner.bits <= group.bits and not inner.has(part)
   }
 }
+
+// If a case can be proved at all, it can be proved from the cheat's own belts.
+pub proof fn own_belts_convict(machine: Machine, readings: Readings) {
+  spec layout = machine.layout
+  spec cheat = Group {}.with_part(machine.plug)
+
+  require has_lone_cages(machine.layout.belts), is_provable(machine), agrees(machine, readings)
+  require every index, belt in machine.layout.belts {
+    if belt.touches(machine.plug) and not belt.is_caged { readings.get(index) is some(some(_)) }
+  }
+
+  claim is_overdrawn(layout, readings, cheat)
+
+  if layout.belts.first_where(belt => belt.is_caged and crosses(belt, cheat)) is some(cage) {
+    // Whatever clears the cage's other end has the same belt unread.
+    spec other_end = if cage.from == machine.plug { cage.to } else { cage.from }
+    prove every others: List<Watts?> {
+      every group: Group {
+        if could_be_read(machine, others)
+            and is_overdrawn(layout, others, group)
+            and not group.has(other_end) {
+          is_overdrawn(layout, readings, cheat)
+        }
+      }
+    } by {
+      overdrawn_group_has_plug(machine, others, group)
+      hides_no_more(machine, others, group, readings, cheat)
+    }
+  } else {
+    closed_group_with_plug_is_overdrawn(machine, readings, cheat)
+  }
+}
