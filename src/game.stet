@@ -28,7 +28,7 @@ pub data Ruling { verdict: Verdict, accused: Part, evidence: List<Watts?>, myste
 
 // Each belt exists and has no cage, and the allowance covers them and the earlier readings, with no
 // belt counted twice.
-spec fn is_within_rules(notebook: Notebook, belts: [Int]) -> Bool {
+pub spec fn is_within_rules(notebook: Notebook, belts: [Int]) -> Bool {
   (every index in belts {
     notebook.layout.belts.get(index) is some(belt) and not belt.is_caged
   })

@@ -5,7 +5,7 @@ import printf
 import ./command { Citation, Command, Mistake }
 import ./drawing { draw_notebook }
 import ./ending
-import ./game { Game, Refusal }
+import ./game { Game, Refusal, is_within_rules }
 import ./group { Group }
 import ./hint { hint }
 import ./layout { Layout, Part, letter }
@@ -63,6 +63,39 @@ pub fn respond(edit game: Game, line: Str) -> Reply? {
   claim every index, reading in game.notebook.readings {
     reading == (old game.notebook.readings)[index]
       or (command.parse(line, floor) returns some(:read(belts)) and belts.has(index))
+  }
+
+  // A request for readings is granted whole if it's within the rules, and otherwise changes
+  // nothing.
+  claim if command.parse(line, floor) returns some(:read(belts)) {
+    if is_within_rules(old game.notebook, belts) {
+      every index in belts { game.notebook.readings.get(index) is some(some(_)) }
+    } else {
+      identical(game, old game)
+    }
+  }
+
+  // A boundary is kept from when it's asked for.
+  claim every group: Group {
+    game.notebook.boundaries.has(group)
+      == ((old game.notebook.boundaries).has(group)
+        or (command.parse(line, floor) returns some(:boundary(drawn)) and drawn == group))
+  }
+
+  // What's announced is the ruling on the part that was named, and the readings that were cited.
+  claim if command.parse(line, floor) returns some(:accuse(part, citation)) {
+    cited = match citation {
+      :every_reading => game.notebook.belts_read()
+      :belts(belts) => belts
+    }
+
+    if game.accuse(part, cited) returns ruling {
+      result is some(reply)
+        and reply.ends_game
+        and reply.text == ending.announce(ruling, game.notebook.readings_taken())
+    } else {
+      result is some(reply) and not reply.ends_game
+    }
   }
 
   typed = command.parse(line, game.notebook.layout) catch mistake {
