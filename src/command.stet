@@ -56,6 +56,10 @@ pub fn parse(line: Str, layout: Layout) -> Command? {
 
 // The belts come back in order, once each.
 fn parse_belts(words: [Str], layout: Layout) -> List<Int> {
+  claim if succeeds {
+    every index in result { 0 <= index < layout.belts.size }
+  }
+
   var indexes = List<Int>()
   for word in words {
     number = word.to_int() else fail Mistake.no_such_belt(word)

@@ -96,6 +96,8 @@ pub fn convicts(layout: Layout, readings: Readings, accused: Part) -> Bool {
 
 // A few boundaries that each hold the plug, and between them clear all that the readings can.
 pub fn argument(layout: Layout, readings: Readings) -> List<Group> {
+  require readings.size == layout.belts.size
+
   var chosen = List<Group>(), uncleared = Group.whole(layout.losses.size)
   for group in groups_holding_plug(layout, readings).sorted_by(each_group => each_group.size()) {
     newly_cleared = uncleared.without(group)

@@ -25,6 +25,7 @@ pub type Refusal = out_of_reach(Int) | never_read(Int) | too_few_readings(needed
 pub type Verdict = proved | right_but_unproved | wrong
 
 pub data Ruling { verdict: Verdict, accused: Part, evidence: List<Watts?>, mystery: Mystery }
+  where evidence.size == mystery.machine.layout.belts.size
 
 // Each belt exists and has no cage, and the allowance covers them and the earlier readings, with no
 // belt counted twice.
@@ -66,6 +67,7 @@ pub fn Game.read(edit self, belts: [Int]) {
 // It only sees the notebook, so a refusal says nothing about the plug.
 fn refusal_to_read(notebook: Notebook, belts: [Int]) -> Refusal? {
   claim (result is none) == is_within_rules(notebook, belts)
+  claim if result is some(:out_of_reach(index) | :never_read(index)) { belts.has(index) }
 
   if belts.first_where(index => not notebook.layout.can_reach(index)) is some(index) {
     return :out_of_reach(index)
@@ -130,5 +132,7 @@ pub fn Game.accuse(self, accused: Part, cited: [Int]) -> Ruling {
 }
 
 fn refusal_to_cite(notebook: Notebook, cited: [Int]) -> Refusal? {
+  claim if result is some(:out_of_reach(index) | :never_read(index)) { cited.has(index) }
+
   :never_read(try cited.first_where(index => notebook.readings.get(index) is not some(some(_))))
 }

@@ -2,14 +2,23 @@
 import ./detective { Lead, best_lead, is_fair }
 import ./evidence { argument, own_belts_convict }
 import ./group { Group }
-import ./layout { Layout, Part, Watts }
+import ./layout { Layout, Part, Watts, max_belts }
 import ./ledger { Readings, agrees, could_be_caught, could_follow, is_overdrawn }
 import ./machine { Machine }
 import ./notebook { Notebook }
 import ./sheet { letters, numbers }
 
+// The notebook comes from a case that could have been set.
+pub spec fn is_in_play(notebook: Notebook) -> Bool {
+  any machine: Machine {
+    machine.layout == notebook.layout and is_fair(machine, notebook.readings)
+  }
+}
+
 // Each command that it suggests is on an indented line of its own.
 pub fn hint(notebook: Notebook) -> Text {
+  proved require is_in_play(notebook)
+
   suspects = notebook.suspects()
   boundaries = argument(notebook.layout, notebook.readings)
   if boundaries.first_where(boundary => not boundary.contains(suspects)) is some(boundary) {
@@ -28,6 +37,8 @@ pub fn hint(notebook: Notebook) -> Text {
 // The detective's plan doesn't fit, and its first step may be worth nothing by itself. So that's
 // only taken if it leaves enough readings to check some suspect.
 fn hint_when_short(notebook: Notebook, lead: Lead) -> Text {
+  proved require is_in_play(notebook)
+
   left = notebook.readings_left()
   checks = spot_checks(notebook.layout, notebook.readings)
   cheapest = checks.min_by(check => check.belts.size) else panic("the cheat can always be caught")
@@ -49,6 +60,8 @@ fn hint_when_short(notebook: Notebook, lead: Lead) -> Text {
 }
 
 fn steps(boundary: Group, belts: [Int]) -> Text {
+  require every index in belts { index < max_belts }
+
   "  boundary {letters(boundary)}\n  read {numbers(belts)}"
 }
 

@@ -8,7 +8,7 @@ import ./ending
 import ./game { Game, Refusal, is_within_rules }
 import ./group { Group }
 import ./hint { hint }
-import ./layout { Layout, Part, letter }
+import ./layout { Layout, Part, letter, max_belts }
 import ./notebook { Notebook }
 import ./sheet { belt_label, letters, write_up }
 
@@ -40,6 +40,9 @@ const advice = """
   """
 
 pub fn opening(notebook: Notebook) -> Text {
+  claim never panics
+  claim terminates
+
   """
     "It runs forever," says the inventor, "on nothing at all!" Yet by the posted
     figures it loses {notebook.layout.losses.sum()} W. One part is wired to the wall, and every other passes
@@ -56,6 +59,10 @@ pub fn opening(notebook: Notebook) -> Text {
 
 // Returns none for a blank line.
 pub fn respond(edit game: Game, line: Str) -> Reply? {
+  // Nothing that's typed can crash the game, or hang it.
+  claim never panics
+  claim terminates
+
   // A line that's mistyped changes nothing, and the meter is only used on the belts that it asks
   // for.
   spec floor = old game.notebook.layout
@@ -171,6 +178,8 @@ fn notes(notebook: Notebook) -> Text {
 }
 
 fn reading_line(notebook: Notebook, index: Int) -> Text {
+  require notebook.readings.get(index) is some(some(_))
+
   watts = notebook.readings[index] else panic("only belts that were read are listed")
   "Meter on {belt_label(notebook.layout, index)}: {watts} W"
 }
@@ -195,6 +204,8 @@ fn explain_mistake(mistake: Mistake, layout: Layout) -> Text {
 fn quoted(word: Str) -> Text { "\"{printf.replace_control_chars(word)}\"" }
 
 fn explain_refusal(refusal: Refusal) -> Text {
+  require if refusal is :out_of_reach(index) | :never_read(index) { index < max_belts }
+
   match refusal {
     :out_of_reach(index) =>
       "Belt {index + 1} is caged, out of your meter's reach. Nothing was read."

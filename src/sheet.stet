@@ -1,6 +1,6 @@
 // Writes out the books for one boundary, and what they show.
 import ./group { Group }
-import ./layout { Layout, letter }
+import ./layout { Layout, letter, max_belts }
 import ./ledger {
   Readings, could_be_decided, crosses, enters, finding, leaves, losses_inside, unexplained,
 }
@@ -8,14 +8,22 @@ import ./ledger {
 pub fn letters(group: Group) -> Text { group.parts().map(part => letter(part)).join(" ") }
 
 // As the player would type them.
-pub fn numbers(belts: [Int]) -> Text { belts.map(index => "{index + 1}").join(" ") }
+pub fn numbers(belts: [Int]) -> Text {
+  require every index in belts { index < max_belts }
+
+  belts.map(index => "{index + 1}").join(" ")
+}
 
 pub fn belt_label(layout: Layout, index: Int) -> Text {
+  require 0 <= index < layout.belts.size
+
   belt = layout.belts[index]
   "belt {index + 1}, {letter(belt.from)} to {letter(belt.to)}"
 }
 
 pub fn write_up(layout: Layout, readings: Readings, group: Group) -> Text {
+  require readings.size == layout.belts.size
+
   var lines: List<Text> = ["Boundary around {letters(group)}"]
   for index in layout.belts_where((_, belt) => enters(belt, group)) {
     lines.push(belt_row("in", layout, readings, index))
@@ -53,6 +61,8 @@ fn what_is_missing(layout: Layout, unread: [Int]) -> Text {
 }
 
 fn belt_row(direction: Str, layout: Layout, readings: Readings, index: Int) -> Text {
+  require readings.size == layout.belts.size, 0 <= index < layout.belts.size
+
   amount = match readings[index] {
     some(watts) => "{watts} W"
     none => if layout.can_reach(index) { "unread" } else { "caged" }
