@@ -21,14 +21,16 @@ test "with no tries left, the plug goes in a part that no cage touches" (level: 
 }
 
 test "the plug turns up in every part, and sometimes drives a caged belt" {
+  set_time_limit(120s)
+  level = each(Level.all)
   var plugs = Set<Int>(), behind_a_cage = 0
   for number in 0..100 {
-    machine = Mystery.new(:easy, u32(number)).machine
+    machine = Mystery.new(level, u32(number)).machine
     plugs.add(machine.plug)
     behind_a_cage += machine.layout.belts.count(belt => belt.is_caged and belt.from == machine.plug)
   }
 
-  expect plugs.size == 9 and behind_a_cage > 0
+  expect plugs.size == level.columns * level.rows and behind_a_cage > 0
 }
 
 // The plug's letter, the power that it supplies, the allowance and the solution.
