@@ -4,6 +4,13 @@
 - **When do readings "clear" a part?** Taken to mean: when no machine with its plug in that part could
   give those readings. Belts never run backward, so a group that gives out more than it gets holds
   the plug even if some belts that leave it are unread.
+- **Could an unread belt be carrying nothing?** The verdict allows that it could, though every belt
+  that the game sets carries at least 1 W. So `read 2 12` and `accuse H all` in normal case 58 is not
+  proved, as D could be the cheat if belt 7 were idle. The alternative is to tell the player that every
+  belt carries power, and count that as evidence.
+- **How many are "a few" readings?** As many as a player with no luck needs, which is often half or
+  more of the belts in reach: about 7 of 10 on easy, 7 to 9 of 13 on normal and 7 to 10 of 18 on hard.
+  Fewer would take sparser maps, or a weaker sense of "always enough".
 - **What is "always enough"?** Taken in the strong sense: enough for a player who doesn't know where
   the plug is and has no luck. It isn't a promise that a player who wastes readings can still win.
 - **Is the promise itself evidence?** No. A part that's driven by a caged belt could never be told
@@ -29,7 +36,6 @@
   spare reading on easy and normal. It depends on the map alone. A clever player can need fewer.
 - The plug is drawn at random, and drawn again if the cages would hide it. After 100 such draws it goes
   in the first part that no cage touches.
-- Every belt carries some power, but the verdict allows that an unread one might carry 0 W.
 - A request for several belts is granted whole or not at all. A belt that was read is free to read again.
 - The map and the list of suspects only cross off what the player's own boundaries clear. The verdict
   tries every boundary, drawn or not.
@@ -40,7 +46,10 @@
 - Hints are free, and use only what the player knows, which includes that the case can be proved.
 - A hint follows the plan while all of it fits. After that it checks each suspect in turn if that fits,
   by reading the suspect's own belts. Otherwise it gambles, but always leaves enough to check one.
+  A gamble isn't always the one with the best odds.
 - A part can be named by its letter or its name, in either case. In a boundary, letters can be run
-  together, but a name comes first, so `cam` is the Cam. `boundary all` is the whole machine.
+  together, but a name comes first, so `cam` is the Cam. `boundary all` is the whole machine, but
+  beside other words, `all` is the letters A and L.
 - Any accusation reveals the plug and every belt's power. `quit` and the end of input reveal nothing.
-- The exit code is 0 whatever the verdict, 1 if input can't be read and 2 for a wrong option.
+- The exit code is 0 whatever the verdict, 1 if input can't be read and 2 for a wrong option. It's
+  101 if output couldn't be written, which is reported only at the end, and 141 for a closed pipe.

@@ -42,17 +42,23 @@ The boundary comes out like this:
 - Once every belt across a boundary is read, its total is exactly 0 W, or the plug's whole power if
   the plug is inside, and it says which side has the plug. It also decides sooner, whenever one side
   is known to give more than it gets. It never blames a group of honest parts or clears the cheat.
-- The suspects are just the parts that your boundaries haven't cleared, and the cheat stays among them.
+- Whether more readings could ever decide a boundary is worked out exactly.
+- Every boundary that you draw is kept. The suspects are just the parts that those haven't cleared, and
+  the cheat stays among them.
 - You can cite just the readings that you took. An accusation is proved exactly when those that you
   cite clear every other part, by some boundary that leaves the part out and gives more than it gets.
-- An honest part is never convicted, and an accusation of the cheat is never called wrong.
+- The ruling that's announced is on the part that you named and the readings that you cited. An honest
+  part is never convicted, and an accusation of the cheat is never ruled wrong.
 
 **Proved, about winning:**
-- Setting a case always ends, and never crashes, for every level and case number.
+- Setting a case always ends, and never crashes, for every level and case number. Nor can the opening,
+  or the reply to any line, crash or hang.
 - Every case has a solution whose readings the meter grants, and which gets the verdict "proved".
 - It takes no luck. A detective who sees only the map and its own readings proves the case within the
   allowance, and would wherever else on that map a plug could be set. After any readings of yours, it
   still needs no more than the worst case that it states, though you may not have that many left.
+- The cheat is among the suspects that a hint considers checking one at a time, and the belts that it
+  lists for the cheat would convict it.
 
 **Proved, about the secret:**
 - The map is settled before the plug is placed, and the allowance goes by the level and the map alone.
@@ -65,10 +71,12 @@ The boundary comes out like this:
   the accusation.
 - That boundaries miss nothing: a part that isn't cleared really could hold the plug. This is
   compared with a model that searches for power on the unread belts.
-- Understanding what you type, turning the detective's leads into hints, and the wording and drawing
-  of all that's printed, including that none of these crashes.
-- That belts join neighbors and all carry power, that the allowance is too small to read them all, and
-  that a case number keeps its case.
+- Understanding what you type, choosing a hint or a boundary's advice, and choosing the boundaries that
+  the ending shows.
+- The wording and drawing of all that's printed, including that its figures and verdict are the ones
+  that were worked out.
+- That belts join neighbors and all carry power, that the plug can be in any part, that the allowance
+  is too small to read every belt, and that a case number keeps its case.
 
 The proofs take Stet's own libraries as correct, and suppose that memory doesn't run out. The longer
 ones are in src/proofs/.

@@ -28,7 +28,7 @@ pub spec fn output_on(belts: [Belt], power: [Watts], index: Int, part: Int) -> I
 }
 
 // The plug feeds each part its loss. More power then goes round in loops, which changes no part's
-// balance, but keeps every belt turning and stops a large reading from pointing at the plug.
+// balance, but keeps every belt turning and makes a large reading only a weak clue to the plug.
 pub fn Machine.start(layout: Layout, plug: Part, edit rng: Rng) -> Machine {
   require plug < layout.losses.size
   proved require is_connected(layout.belts, layout.losses.size)
