@@ -102,6 +102,7 @@ fn spot_checks(layout: Layout, readings: Readings) -> List<SpotCheck> {
       }
     }
   } by {
+    // Every belt of the cheat's that can be reached has now been read.
     own_belts_convict(machine, later)
   }
 
