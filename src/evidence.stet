@@ -108,3 +108,51 @@ pub fn argument(layout: Layout, readings: Readings) -> List<Group> {
 
   chosen
 }
+
+// Belts that have been read, in rising order and once each.
+pub spec fn is_selection(readings: Readings, belts: [Int]) -> Bool {
+  (every index in belts { readings.get(index) is some(some(_)) })
+    and every at in 1..belts.size { belts[at - 1] < belts[at] }
+}
+
+// Leaves the other belts unread.
+pub fn only(readings: Readings, belts: [Int]) -> List<Watts?> {
+  claim result.size == readings.size
+  claim every index, reading in result {
+    if belts.has(index) { reading == readings[index] } else { reading is none }
+  }
+
+  List.filled_by(readings.size, index => if belts.has(index) { readings[index] } else { none })
+}
+
+// The fewest of the belts that were read that convict the accused, or none if all of them don't. On
+// a tie, the lowest first belt wins, then the lowest second, and so on.
+pub fn fewest_to_convict(layout: Layout, readings: Readings, accused: Part) -> List<Int>? {
+  require readings.size == layout.belts.size
+
+  // Fewer readings never show more, so no other boundary has to be tried for any selection.
+  groups = groups_holding_plug(layout, readings)
+  selections(readings)
+    .sorted_by(belts => (belts.size, belts[..]))
+    .first_where(belts => convicts_by(groups, layout, only(readings, belts), accused))
+}
+
+// Whether these boundaries are enough to clear every part but the accused.
+fn convicts_by(groups: [Group], layout: Layout, readings: Readings, accused: Part) -> Bool {
+  require readings.size == layout.belts.size
+
+  holding = groups.filter(group => holds_plug(layout, readings, group))
+  Group.whole(layout.losses.size)
+    .parts()
+    .all(part => part == accused or holding.any(group => not group.has(part)))
+}
+
+// Every way to choose among the belts that were read. An allowance of 10 gives 1,024.
+fn selections(readings: Readings) -> List<List<Int>> {
+  var chosen: List<List<Int>> = [[]]
+  for index, reading in readings {
+    if reading is not none { chosen += chosen.map(belts => belts + [index]) }
+  }
+
+  chosen
+}
