@@ -9,6 +9,7 @@ pub type Command =
   | accuse(Part, Citation)
   | map
   | notes
+  | score
   | hint
   | help
   | quit
@@ -24,6 +25,7 @@ pub table Verb | short: Str? | usage: Str {
   accuse       | none        | "accuse PART BELT..., or accuse PART all"
   map          | "m"         | "map"
   notes        | "n"         | "notes"
+  score        | none        | "score"
   hint         | none        | "hint"
   help         | "?"         | "help"
   quit         | none        | "quit"
@@ -47,6 +49,7 @@ pub fn parse(line: Str, layout: Layout) -> Command? {
       :accuse(parse_part(part, layout), :belts(parse_belts(operands[1..], layout)))
     (:map, []) => :map
     (:notes, []) => :notes
+    (:score, []) => :score
     (:hint, []) => :hint
     (:help, _) => :help
     (:quit, []) => :quit

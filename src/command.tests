@@ -15,6 +15,7 @@ test parsed {
   "accuse f all"       => :accuse(5, :every_reading)
   "m"                  => :map
   "notes"              => :notes
+  "Score"              => :score
   "help read"          => :help
   "QUIT"               => :quit
 }

@@ -3,6 +3,7 @@ part proofs/game
 
 import ./evidence { convicts, is_cleared }
 import ./group { Group }
+import ./hint { hint }
 import ./layout { Part, Watts }
 import ./ledger { agrees }
 import ./mystery { Mystery }
@@ -41,6 +42,7 @@ pub spec fn is_within_rules(notebook: Notebook, belts: [Int]) -> Bool {
 pub fn Game.new(mystery: Mystery) -> Game {
   claim identical(result.mystery, mystery) and result.notebook.boundaries.is_empty()
   claim every reading in result.notebook.readings { reading is none }
+  claim result.notebook.hints.is_empty()
 
   layout = mystery.machine.layout
   readings: List<Watts?> = List.filled(layout.belts.size, none)
@@ -54,6 +56,7 @@ pub fn Game.read(edit self, belts: [Int]) {
   claim if fails refusal { refusal == refusal_to_read(@notebook, belts) }
   claim if fails { identical(self, old self) }
   claim identical(@mystery, old @mystery) and @notebook.boundaries == old @notebook.boundaries
+  claim @notebook.hints == old @notebook.hints
   claim if succeeds {
     every index, reading in @notebook.readings {
       (reading is not none) == (belts.has(index) or (old @notebook.readings)[index] is not none)
@@ -89,11 +92,24 @@ fn refusal_to_read(notebook: Notebook, belts: [Int]) -> Refusal? {
 pub fn Game.draw(edit self, boundary: Group) {
   // A boundary is free, and is kept.
   claim identical(@mystery, old @mystery) and @notebook.readings == old @notebook.readings
+  claim @notebook.hints == old @notebook.hints
   claim every group: Group {
     @notebook.boundaries.has(group) == (group == boundary or (old @notebook.boundaries).has(group))
   }
 
   @notebook.boundaries.push_unique(boundary)
+}
+
+pub fn Game.take_hint(edit self) -> Text {
+  // A hint costs no readings, and counts against the score unless it has been given before.
+  spec given = old @notebook.hints
+  claim identical(@mystery, old @mystery)
+  claim @notebook == Notebook { ..old @notebook, hints: @notebook.hints }
+  claim @notebook.hints == if given.has(result) { given } else { given + [result] }
+
+  text = hint(@notebook)
+  @notebook.hints.push_unique(text)
+  text
 }
 
 pub fn Game.accuse(self, accused: Part, cited: [Int]) -> Ruling {

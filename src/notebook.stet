@@ -10,6 +10,7 @@ pub data Notebook {
   allowance: Size,
   readings: List<Watts?>,
   boundaries: List<Group> = [],
+  hints: List<Text> = [],  // each different one that was given
 } where readings.size == layout.belts.size
 
 pub fn Notebook.readings_taken(self) -> Int { @readings.count(reading => reading is not none) }

@@ -7,9 +7,9 @@ import ./drawing { draw_notebook }
 import ./ending
 import ./game { Game, Refusal, is_within_rules }
 import ./group { Group }
-import ./hint { hint }
 import ./layout { Layout, Part, letter, max_belts }
 import ./notebook { Notebook }
+import ./score
 import ./sheet { belt_label, letters, write_up }
 
 pub data Reply { text: Text, ends_game: Bool = false }
@@ -19,6 +19,7 @@ const commands = """
   boundary A B E   total the power around these parts, for free
   accuse E 3 7     name the cheat and cite your readings (or: accuse E all)
   map, notes       look at the machine, or at your readings and boundaries
+  score            see your points: spare readings add, and hints take away
   hint, help, quit
   """
 
@@ -89,6 +90,15 @@ pub fn respond(edit game: Game, line: Str) -> Reply? {
         or (command.parse(line, floor) returns some(:boundary(drawn)) and drawn == group))
   }
 
+  // Only asking for a hint can count as one, and it does unless the reply has been given before.
+  spec given = old game.notebook.hints
+  claim if command.parse(line, floor) returns some(:hint) {
+    result is some(reply)
+      and game.notebook.hints == if given.has(reply.text) { given } else { given + [reply.text] }
+  } else {
+    game.notebook.hints == given
+  }
+
   // What's announced is the ruling on the part that was named, and the readings that were cited.
   claim if command.parse(line, floor) returns some(:accuse(part, citation)) {
     cited = match citation {
@@ -119,7 +129,8 @@ fn obey(edit game: Game, typed: Command) -> Reply {
     :accuse(part, citation) => Reply { text: accuse(game, part, citation), ends_game: true }
     :map => Reply { text: "{draw_notebook(game.notebook)}\n{status(game.notebook)}" }
     :notes => Reply { text: notes(game.notebook) }
-    :hint => Reply { text: hint(game.notebook) }
+    :score => Reply { text: score.prospects(game.notebook) }
+    :hint => Reply { text: game.take_hint() }
     :help => Reply { text: "{commands}\n\n{advice}" }
     :quit => Reply { text: "You pack up your meter. The wheels keep turning.", ends_game: true }
   }

@@ -169,6 +169,30 @@ test "a hint doesn't throw away a win that's still sure" {
   follow_hints_to_a_proof(edit game)
 }
 
+test "a hint costs points, unless it's word for word one that was given before" {
+  var game = new_game()
+  expect say(edit game, "score") == "Hints taken: 0. A proof now would score 130 at most."
+  first = say(edit game, "hint")
+  _ = say(edit game, "b a")
+  expect say(edit game, "hint") == first
+  expect say(edit game, "score") == "Hints taken: 1. A proof now would score 120 at most."
+
+  _ = say(edit game, "r 4 6")
+  expect say(edit game, "hint") != first
+  expect say(edit game, "score") == "Hints taken: 2. A proof now would score 90 at most."
+  expect game.notebook.readings_left() == 6
+}
+
+test "the score that's in prospect is never under the least for a proof" {
+  var game = new_game()
+  for belt in [1, 2, 3, 5, 7, 8, 10, 11] {
+    _ = say(edit game, "r {belt}")
+    _ = say(edit game, "hint")
+  }
+
+  expect say(edit game, "score") == "Hints taken: 6. A proof now would score 10 at most."
+}
+
 // Two cases with the same map, and their plugs in different parts.
 fn twin_cases(level: Level, seed: u32) -> (Mystery, Mystery) {
   var rng = random.new(seed)
@@ -198,7 +222,7 @@ test "two plugs look the same until a reading tells them apart" (level: Level, s
     if belt.is_caged or is_alike[index] { lines.push("read {index + 1}") }
   }
 
-  for line in lines + ["map", "notes", "hint", "help", "quit"] {
+  for line in lines + ["map", "notes", "hint", "score", "help", "quit"] {
     expect respond(edit game, line) == respond(edit twin, line)
   }
 }
