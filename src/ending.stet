@@ -23,7 +23,8 @@ pub fn announce(ruling: Ruling, readings_taken: Int) -> Text {
   }
 
   paragraphs.push(draw_exposed(machine))
-  paragraphs.push(verdict(ruling) + "\n" + score(ruling, readings_taken))
+  paragraphs.push(verdict(ruling) + "\n" + afterword(ruling, readings_taken))
+  paragraphs.push(ruling.scorecard.write_up())
   paragraphs.join("\n\n")
 }
 
@@ -50,7 +51,7 @@ fn verdict(ruling: Ruling) -> Text {
   }
 }
 
-fn score(ruling: Ruling, readings_taken: Int) -> Text {
+fn afterword(ruling: Ruling, readings_taken: Int) -> Text {
   match ruling.verdict {
     :proved => "You used {readings_taken} of your {ruling.mystery.allowance} readings."
     :right_but_unproved | :wrong => "One way to prove it: read {numbers(ruling.mystery.solution)}"

@@ -8,6 +8,7 @@ import ./layout { Part, Watts }
 import ./ledger { agrees }
 import ./mystery { Mystery }
 import ./notebook { Notebook }
+import ./score { Scorecard }
 
 // The mystery is private, and only comes out in a ruling.
 pub type Game { mystery: Mystery, pub readonly notebook: Notebook }
@@ -25,8 +26,13 @@ pub type Refusal = out_of_reach(Int) | never_read(Int) | too_few_readings(needed
 
 pub type Verdict = proved | right_but_unproved | wrong
 
-pub data Ruling { verdict: Verdict, accused: Part, evidence: List<Watts?>, mystery: Mystery }
-  where evidence.size == mystery.machine.layout.belts.size
+pub data Ruling {
+  verdict: Verdict,
+  accused: Part,
+  evidence: List<Watts?>,
+  mystery: Mystery,
+  scorecard: Scorecard,
+} where evidence.size == mystery.machine.layout.belts.size
 
 // Each belt exists and has no cage, and the allowance covers them and the earlier readings, with no
 // belt counted twice.
@@ -134,6 +140,15 @@ pub fn Game.accuse(self, accused: Part, cited: [Int]) -> Ruling {
     (result.verdict == :wrong) == (accused != @mystery.machine.plug)
   }
 
+  // A proof always scores more than any accusation that isn't proved.
+  claim if succeeds {
+    if result.verdict == :proved {
+      result.scorecard.points() >= 10
+    } else {
+      result.scorecard.points() == 0
+    }
+  }
+
   if refusal_to_cite(@notebook, cited) is some(refusal) { fail refusal }
   evidence = @mystery.machine.meter(cited)
   verdict: Verdict = if convicts(@notebook.layout, evidence, accused) {
@@ -144,7 +159,13 @@ pub fn Game.accuse(self, accused: Part, cited: [Int]) -> Ruling {
     :wrong
   }
 
-  Ruling { verdict, accused, evidence, mystery: @mystery }
+  scorecard: Scorecard = if verdict is :proved {
+    score.for_proof(@notebook, accused, cited: evidence.count(reading => reading is not none))
+  } else {
+    :unproved
+  }
+
+  Ruling { verdict, accused, evidence, mystery: @mystery, scorecard }
 }
 
 fn refusal_to_cite(notebook: Notebook, cited: [Int]) -> Refusal? {

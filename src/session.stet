@@ -36,9 +36,9 @@ const advice = """
 
   You get one accusation. It's proved only if the readings that you cite clear
   every other part. You always start with enough readings to do that.
-
-  For short, type r, b, m or n, and run letters together: b abe
   """
+
+const shortcuts = "For short, type r, b, m or n, and run letters together: b abe"
 
 pub fn opening(notebook: Notebook) -> Text {
   claim never panics
@@ -131,7 +131,7 @@ fn obey(edit game: Game, typed: Command) -> Reply {
     :notes => Reply { text: notes(game.notebook) }
     :score => Reply { text: score.prospects(game.notebook) }
     :hint => Reply { text: game.take_hint() }
-    :help => Reply { text: "{commands}\n\n{advice}" }
+    :help => Reply { text: "{commands}\n\n{advice}\n\n{score.rules()}\n\n{shortcuts}" }
     :quit => Reply { text: "You pack up your meter. The wheels keep turning.", ends_game: true }
   }
 }

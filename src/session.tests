@@ -193,6 +193,11 @@ test "the score that's in prospect is never under the least for a proof" {
   expect say(edit game, "score") == "Hints taken: 6. A proof now would score 10 at most."
 }
 
+test "help explains the points" {
+  var game = new_game()
+  expect say(edit game, "help").contains("A proof scores 50 points, and 10 more for each reading")
+}
+
 // Two cases with the same map, and their plugs in different parts.
 fn twin_cases(level: Level, seed: u32) -> (Mystery, Mystery) {
   var rng = random.new(seed)
