@@ -33,7 +33,7 @@ pub table Verb | short: Str? | usage: Str {
 
 // Returns none for a blank line.
 pub fn parse(line: Str, layout: Layout) -> Command? {
-  tidied = line.lower_ascii().replace(",", " ")
+  tidied = tidy(line)
   words = tidied.words().list()
   first = try words.first()
   verb = Verb.all.first_where(known => known.name == first or known.short == first)
@@ -56,6 +56,11 @@ pub fn parse(line: Str, layout: Layout) -> Command? {
     else => fail Mistake.usage(verb)
   }
 }
+
+// `next` is only a command in a tour, so `parse` doesn't know it.
+pub fn is_next(line: Str) -> Bool { tidy(line).trim() == "next" }
+
+fn tidy(line: Str) -> Text { line.lower_ascii().replace(",", " ") }
 
 // The belts come back in order, once each.
 fn parse_belts(words: [Str], layout: Layout) -> List<Int> {

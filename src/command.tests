@@ -38,3 +38,11 @@ test "a slip doesn't end the game" {
   expect parsed("accuse ab 1") fails :no_such_part(_)
   expect parsed("quit now") fails :usage(:quit)
 }
+
+test is_next {
+  "next"      => true
+  " Next,\t"  => true
+  "n"         => false
+  "next case" => false
+  ""          => false
+}

@@ -20,7 +20,7 @@ const highest_random_case = 99_999
 // Plays until the accusation, `quit` or the end of the input.
 fn play(level: Level, number: u32) {
   var game = Game.new(Mystery.new(level, number))
-  Console.print("FIND THE HIDDEN PLUG: case {number}, {level.name}\n")
+  Console.print("{session.heading(level, number)}\n")
   Console.print("{session.opening(game.notebook)}\n")
 
   var input = io.stdin()

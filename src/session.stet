@@ -2,17 +2,19 @@
 part proofs/session
 
 import printf
+import ./blueprint { Level }
 import ./command { Citation, Command, Mistake }
 import ./drawing { draw_notebook }
 import ./ending
-import ./game { Game, Refusal, is_within_rules }
+import ./game { Game, Refusal, Ruling, is_within_rules }
 import ./group { Group }
 import ./layout { Layout, Part, letter, max_belts }
 import ./notebook { Notebook }
 import ./score
 import ./sheet { belt_label, letters, write_up }
 
-pub data Reply { text: Text, ends_game: Bool = false }
+// `ruling` is the one that the text announces, if the line was an accusation.
+pub data Reply { text: Text, ends_game: Bool = false, ruling: Ruling? = none }
 
 const commands = """
   read 3 7         meter these belts, for one reading each
@@ -39,6 +41,10 @@ const advice = """
   """
 
 const shortcuts = "For short, type r, b, m or n, and run letters together: b abe"
+
+pub fn heading(level: Level, number: u32) -> Text {
+  "FIND THE HIDDEN PLUG: case {number}, {level.name}"
+}
 
 pub fn opening(notebook: Notebook) -> Text {
   claim never panics
@@ -109,10 +115,13 @@ pub fn respond(edit game: Game, line: Str) -> Reply? {
     if game.accuse(part, cited) returns ruling {
       result is some(reply)
         and reply.ends_game
+        and reply.ruling == ruling
         and reply.text == ending.announce(ruling, game.notebook.readings_taken())
     } else {
-      result is some(reply) and not reply.ends_game
+      result is some(reply) and not reply.ends_game and reply.ruling is none
     }
+  } else {
+    result?.ruling is none
   }
 
   typed = command.parse(line, game.notebook.layout) catch mistake {
@@ -126,14 +135,20 @@ fn obey(edit game: Game, typed: Command) -> Reply {
   match typed {
     :read(belts) => Reply { text: read(edit game, belts) }
     :boundary(group) => Reply { text: draw_boundary(edit game, group) }
-    :accuse(part, citation) => Reply { text: accuse(game, part, citation), ends_game: true }
+    :accuse(part, citation) => accuse(game, part, citation)
     :map => Reply { text: "{draw_notebook(game.notebook)}\n{status(game.notebook)}" }
     :notes => Reply { text: notes(game.notebook) }
     :score => Reply { text: score.prospects(game.notebook) }
     :hint => Reply { text: game.take_hint() }
-    :help => Reply { text: "{commands}\n\n{advice}\n\n{score.rules()}\n\n{shortcuts}" }
-    :quit => Reply { text: "You pack up your meter. The wheels keep turning.", ends_game: true }
+    :help => Reply { text: help() }
+    :quit => farewell()
   }
+}
+
+pub fn help() -> Text { "{commands}\n\n{advice}\n\n{score.rules()}\n\n{shortcuts}" }
+
+pub fn farewell() -> Reply {
+  Reply { text: "You pack up your meter. The wheels keep turning.", ends_game: true }
 }
 
 fn read(edit game: Game, belts: [Int]) -> Text {
@@ -163,13 +178,14 @@ fn draw_boundary(edit game: Game, group: Group) -> Text {
   "{write_up(game.notebook.layout, game.notebook.readings, group)}\n{status(game.notebook)}"
 }
 
-fn accuse(game: Game, part: Part, citation: Citation) -> Text {
+fn accuse(game: Game, part: Part, citation: Citation) -> Reply {
   cited = match citation {
     :every_reading => game.notebook.belts_read()
     :belts(belts) => belts
   }
 
-  ending.announce(game.accuse(part, cited), game.notebook.readings_taken())
+  ruling = game.accuse(part, cited)
+  Reply { text: ending.announce(ruling, game.notebook.readings_taken()), ends_game: true, ruling }
 }
 
 fn notes(notebook: Notebook) -> Text {

@@ -1,0 +1,117 @@
+// Plays three cases in a row, each larger than the last, and adds up their scores.
+import ./blueprint { Level }
+import ./command
+import ./game { Game, Ruling, Verdict }
+import ./mystery { Mystery }
+import ./score
+import ./session { Reply }
+
+const case_count = 3
+
+// Which of the tour's cases it is, counting from 0.
+type Position = Int where 0 <= it < case_count
+
+// `game` is the case at `position`. It's closed once its ruling is in `rulings`.
+pub type Tour { first_number: u32, position: Position, game: Game, rulings: List<Ruling> }
+
+table level_at(position: Position) -> Level {
+  0    => :easy
+  1    => :normal
+  else => :hard
+}
+
+// After the highest case number comes 0.
+fn number_at(first_number: u32, position: Position) -> u32 { first_number +% u32(position) }
+
+fn mystery_at(first_number: u32, position: Position) -> Mystery {
+  Mystery.new(level_at(position), number_at(first_number, position))
+}
+
+pub fn Tour.new(first_number: u32) -> Tour {
+  Tour { first_number, position: 0, game: Game.new(mystery_at(first_number, 0)), rulings: [] }
+}
+
+fn Tour.is_closed(self) -> Bool { @rulings.size > @position }
+
+// Whether the verdicts have ended it. The player can also leave sooner.
+pub fn Tour.is_over(self) -> Bool {
+  @rulings.size == case_count or @rulings.any(ruling => ruling.verdict is :wrong)
+}
+
+// Introduces the current case.
+pub fn Tour.opening(self) -> Text {
+  heading = session.heading(level_at(@position), number_at(@first_number, @position))
+  "{heading} ({@position + 1} of {case_count})\n\n{session.opening(@game.notebook)}"
+}
+
+// Returns none for a blank line. A reply only has `ends_game` if it ends the whole tour.
+pub fn Tour.respond(edit self, line: Str) -> Reply? {
+  proved require not @is_over()
+
+  if command.is_next(line) { return Reply { text: @go_on() } }
+  typed = command.parse(line, @game.notebook.layout) catch _ { return @play(line) }
+  match try typed {
+    :score if @is_closed() => Reply { text: @tally() }
+    :score => Reply { text: "{@tally()}\n{score.prospects(@game.notebook)}" }
+    :help => Reply { text: "{session.help()}\n\n{about_tour}" }
+    :quit => session.farewell()
+    :read(_) | :boundary(_) | :accuse(_, _) | :map | :notes | :hint => @play(line)
+  }
+}
+
+const about_tour = """
+  This tour has three cases, and their scores add up. After an accusation, type
+  next to go on. If you accuse an honest part, the tour ends there.
+  """
+
+fn Tour.go_on(edit self) -> Text {
+  proved require not @is_over()
+
+  if not @is_closed() { return "Accuse a part first." }
+  @position += 1
+  @game = Game.new(mystery_at(@first_number, @position))
+  @opening()
+}
+
+// Passes the line to the current case, if that's open.
+fn Tour.play(edit self, line: Str) -> Reply? {
+  if @is_closed() {
+    return Reply { text: "This case is closed. Type next, score or quit." }
+  }
+
+  reply = try session.respond(edit @game, line)
+  ruling = reply.ruling else return reply
+  @rulings.push(ruling)
+  if @is_over() { return reply }
+  prompt = "Type next for case {@position + 2} of {case_count}."
+  Reply { text: "{reply.text}\n\n{prompt}", ruling }
+}
+
+fn Tour.total(self) -> Int { @rulings.sum(ruling => ruling.scorecard.points()) }
+
+fn Tour.tally(self) -> Text {
+  var lines = List<Text>()
+  for position, ruling in @rulings {
+    title = "Case {number_at(@first_number, position)}, {level_at(position).name}"
+    lines.push("{title}: {label(ruling.verdict)}, {ruling.scorecard.points()}")
+  }
+
+  lines.push("Tour total: {@total()}")
+  lines.join("\n")
+}
+
+table label(verdict: Verdict) -> Str {
+  :proved             => "PROVED"
+  :right_but_unproved => "NOT PROVED"
+  :wrong              => "WRONG"
+}
+
+// What the player is told at the end, however the tour ended.
+pub fn Tour.closing(self) -> Text { "{@tally()}\nRank: {rank(@total())}" }
+
+table rank(total: Int) -> Str {
+  220.. => "Debunker"
+  170.. => "Chief Inspector"
+  100.. => "Inspector"
+  else  => "Apprentice"
+}
