@@ -1,16 +1,18 @@
-// hidden-plug [--level LEVEL] [--case N]
+// hidden-plug [--level LEVEL | --tour] [--case N]
 import cli
 import io
 import ./blueprint { Level }
 import ./game { Game }
 import ./mystery { Mystery }
 import ./session
+import ./tour { Tour }
 
 // Find the part of a perpetual motion machine that's secretly wired to the wall.
 data Options {
-  level: Level = :normal,  // how large the machine is
-  case: u32?,              // play case N, in place of a random one
-}
+  level: Level?,  // how large the machine is, normal by default
+  case: u32?,     // play case N, in place of a random one
+  tour: Bool,     // play case N on easy, N+1 on normal and N+2 on hard, for a total score
+} where not tour or level is none, "--tour sets its own levels, so it can't go with --level"
 
 Options is cli.Cli { level as "-l --level", case as "-c --case N" }
 
@@ -33,9 +35,30 @@ fn play(level: Level, number: u32) {
   Console.print("To play this case again: --level {level.name} --case {number}")
 }
 
+// Plays until the tour's last accusation, `quit` or the end of the input.
+fn play_tour(first_number: u32) {
+  var tour = Tour.new(first_number)
+  Console.print("{tour.opening()}\n")
+
+  var input = io.stdin()
+  while input.read_line() is some(line) {
+    reply = tour.respond(line.utf8_lossy()) else continue
+    Console.print("{reply.text}\n")
+    if reply.ends_game { break }
+  }
+
+  Console.print("{tour.closing()}\n")
+  Console.print("To play this tour again: --tour --case {first_number}")
+}
+
 fn main() -> u8 {
   options = cli.read<Options>("hidden-plug") catch e { return cli.report(e) }
   number = options.case else u32(1 + Random.below(highest_random_case))
-  play(options.level, number) catch e { return io.report(1, "hidden-plug: {e}") }
+  {
+    if options.tour { play_tour(number) } else { play(options.level else :normal, number) }
+  } catch e {
+    return io.report(1, "hidden-plug: {e}")
+  }
+
   0
 }

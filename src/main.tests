@@ -84,3 +84,30 @@ test "nothing is printed but the case's number, the opening and the replies" (
       == CommandResult { exit_code: 0, stdout: expected }
   })
 }
+
+test "a tour can't be given a level" with scenarios {
+  with_tool(() => {
+    result = run_command(each("--tour --level normal", "-l hard --tour --case 6"))
+    expect result.exit_code == 2 and result.stdout == ""
+  })
+}
+
+test "a random tour can be played again by its number" with scenarios {
+  with_tool(() => {
+    first = run_command("--tour")
+    (_, some(options)) =
+      first.stdout.cut_text("To play this tour again: ") else panic("it's printed")
+    expect run_command(options.trim()) == first
+  })
+}
+
+test "leaving a tour scores nothing for the open case, and doesn't spoil it" with scenarios {
+  with_tool(() => {
+    leaving = each("", "quit\naccuse e all\n")
+    result = run_command("--tour --case 6", input: "read 5 7 8\n{leaving}")
+    expect result.exit_code == 0 and not result.stdout.contains("PLUGGED")
+    expect result.stdout.ends_with(
+      "\n\nTour total: 0\nRank: Apprentice\n\nTo play this tour again: --tour --case 6\n"
+    )
+  })
+}
