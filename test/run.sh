@@ -20,3 +20,17 @@ yes 'boundary a b c
 read 4
 nonsense' | head -n 30000 | "$PROGRAM" --case 7 > out
 test "$(grep -c 'Readings left: 7 of 8' out)" = 19999
+
+# Nor does a long wait in a tour, and a hint that's repeated is only paid for once.
+{
+  yes hint | head -n 10000
+  printf 'read 5 7 8\naccuse e all\n'
+  yes 'accuse e all' | head -n 30000
+} | "$PROGRAM" --tour --case 6 > out
+test "$(grep -c 'This case is closed' out)" = 30000
+grep -q '^Tour total: 80$' out
+
+# A whole allowance on hard gives the most sets of readings to choose the fewest from.
+printf 'read 2 3 8 9 12 13 14 16 17 19\naccuse m all\n' | "$PROGRAM" --level hard --case 594 > out
+grep -q '^Citing 13 19 would have been enough' out
+grep -q '^Score: 10$' out
