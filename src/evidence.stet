@@ -122,7 +122,17 @@ pub fn only(readings: Readings, belts: [Int]) -> List<Watts?> {
     if belts.has(index) { reading == readings[index] } else { reading is none }
   }
 
+  claim never panics
+  claim terminates
+
   List.filled_by(readings.size, index => if belts.has(index) { readings[index] } else { none })
+}
+
+// The readings of these belts alone clear every part but the accused.
+pub spec fn is_enough(layout: Layout, readings: Readings, belts: [Int], accused: Int) -> Bool {
+  every part in 0..layout.losses.size {
+    part == accused or is_cleared(layout, only(readings, belts), part)
+  }
 }
 
 // The fewest of the belts that were read that convict the accused, or none if all of them don't. On
@@ -130,16 +140,50 @@ pub fn only(readings: Readings, belts: [Int]) -> List<Watts?> {
 pub fn fewest_to_convict(layout: Layout, readings: Readings, accused: Part) -> List<Int>? {
   require readings.size == layout.belts.size
 
+  claim if result is some(fewest) {
+    is_selection(readings, fewest) and is_enough(layout, readings, fewest, accused)
+  }
+
+  claim every other: List<Int> {
+    if is_selection(readings, other) and is_enough(layout, readings, other, accused) {
+      result is some(fewest)
+        and (fewest.size < other.size or (fewest.size == other.size and fewest <= other))
+    }
+  }
+
+  claim never panics
+  claim terminates
+
   // Fewer readings never show more, so no other boundary has to be tried for any selection.
   groups = groups_holding_plug(layout, readings)
+  prove every belts: List<Int> {
+    convicts_by(groups, layout, only(readings, belts), accused)
+      == is_enough(layout, readings, belts, accused)
+  } by {
+    prove every group: Group {
+      if is_overdrawn(layout, only(readings, belts), group) {
+        groups.has(group) or group.bits >= group_count(layout.losses.size)
+      }
+    }
+  }
+
   selections(readings)
-    .sorted_by(belts => (belts.size, belts[..]))
-    .first_where(belts => convicts_by(groups, layout, only(readings, belts), accused))
+    .filter(belts => convicts_by(groups, layout, only(readings, belts), accused))
+    .min_by(belts => (belts.size, belts[..]))
 }
 
 // Whether these boundaries are enough to clear every part but the accused.
 fn convicts_by(groups: [Group], layout: Layout, readings: Readings, accused: Part) -> Bool {
   require readings.size == layout.belts.size
+
+  claim result == every part in 0..layout.losses.size {
+    part == accused or any group in groups {
+      is_overdrawn(layout, readings, group) and not group.has(part)
+    }
+  }
+
+  claim never panics
+  claim terminates
 
   holding = groups.filter(group => holds_plug(layout, readings, group))
   Group.whole(layout.losses.size)
@@ -149,8 +193,21 @@ fn convicts_by(groups: [Group], layout: Layout, readings: Readings, accused: Par
 
 // Every way to choose among the belts that were read. An allowance of 10 gives 1,024.
 fn selections(readings: Readings) -> List<List<Int>> {
+  claim every belts: List<Int> { result.has(belts) == is_selection(readings, belts) }
+
   var chosen: List<List<Int>> = [[]]
   for index, reading in readings {
+    invariant every belts: List<Int> { chosen.has(belts) == is_selection(readings[..index], belts) }
+
+    prove every belts: List<Int> {
+      if is_selection(readings[..index + 1], belts) and not is_selection(readings[..index], belts) {
+        reading is not none and any shorter in chosen { belts == shorter + [index] }
+      }
+    } by {
+      ends_with_highest(readings[..index + 1], belts)
+      prove chosen.has(belts[..belts.size - 1])
+    }
+
     if reading is not none { chosen += chosen.map(belts => belts + [index]) }
   }
 

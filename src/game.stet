@@ -1,7 +1,7 @@
 // The rules of play: spending readings, drawing boundaries and making the accusation.
 part proofs/game
 
-import ./evidence { convicts, is_cleared }
+import ./evidence { convicts, fewest_to_convict, is_cleared, only }
 import ./group { Group }
 import ./hint { hint }
 import ./layout { Part, Watts }
@@ -140,6 +140,16 @@ pub fn Game.accuse(self, accused: Part, cited: [Int]) -> Ruling {
     (result.verdict == :wrong) == (accused != @mystery.machine.plug)
   }
 
+  // A proof is marked on the readings left, the hints given and the belts cited, counted once each.
+  claim if succeeds and result.verdict == :proved {
+    result.scorecard is :proved(marks, fewest)
+      and fewest == fewest_to_convict(@notebook.layout, @notebook.readings, accused)
+      and marks.spare_readings == @notebook.readings_left()
+      and marks.hints == @notebook.hints.size
+      and marks.extra_citations
+        == range_list(0, @notebook.readings.size).count(index => cited.has(index)) - fewest.size
+  }
+
   // A proof always scores more than any accusation that isn't proved.
   claim if succeeds {
     if result.verdict == :proved {
@@ -160,7 +170,9 @@ pub fn Game.accuse(self, accused: Part, cited: [Int]) -> Ruling {
   }
 
   scorecard: Scorecard = if verdict is :proved {
-    score.for_proof(@notebook, accused, cited: evidence.count(reading => reading is not none))
+    belts = @notebook.layout.belts_where((index, _) => cited.has(index))
+    prove only(@notebook.readings, belts) == evidence
+    score.for_proof(@notebook, accused, belts)
   } else {
     :unproved
   }

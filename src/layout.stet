@@ -59,6 +59,9 @@ pub fn Layout.belts_where(self, is_wanted: pure fn(Int, Belt) -> Bool) -> List<I
     result.has(index) == (0 <= index < @belts.size and is_wanted(index, @belts[index]))
   }
 
+  claim every at in 1..result.size { result[at - 1] < result[at] }
+  claim result.size == range_list(0, @belts.size).count(index => result.has(index))
+
   var indexes = List<Int>()
   for index, belt in @belts {
     invariant every done: Int {

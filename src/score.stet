@@ -1,6 +1,6 @@
 // What an accusation is worth.
-import ./evidence { fewest_to_convict }
-import ./layout { Part }
+import ./evidence { fewest_to_convict, is_enough, is_selection }
+import ./layout { Part, max_belts }
 import ./notebook { Notebook }
 import ./sheet { numbers }
 
@@ -14,7 +14,9 @@ const least_for_a_proof = 10
 pub data Marks { spare_readings: Size, extra_citations: Size, hints: Size }
 
 // `fewest` lists the fewest of the belts that were read that would have proved the case.
-pub type Scorecard = unproved | proved(marks: Marks, fewest: List<Int>)
+pub type Scorecard = unproved | proved(marks: Marks, fewest: Belts)
+
+type Belts = List<Int> where every index in it { index < max_belts }
 
 fn Marks.new(notebook: Notebook, extra_citations: Size) -> Marks {
   require notebook.readings_left() >= 0
@@ -35,11 +37,21 @@ pub fn Marks.points(self) -> Int {
   max(@sum(), least_for_a_proof)
 }
 
-// Scores an accusation that was proved by citing this many belts.
-pub fn for_proof(notebook: Notebook, accused: Part, cited: Size) -> Scorecard {
+// Scores an accusation that was proved by citing these belts.
+pub fn for_proof(notebook: Notebook, accused: Part, cited: [Int]) -> Scorecard {
+  proved require notebook.readings_left() >= 0, is_selection(notebook.readings, cited)
+  proved require is_enough(notebook.layout, notebook.readings, cited, accused)
+  claim result is :proved(marks, fewest)
+    and fewest == fewest_to_convict(notebook.layout, notebook.readings, accused)
+    and marks.spare_readings == notebook.readings_left()
+    and marks.extra_citations == cited.size - fewest.size
+    and marks.hints == notebook.hints.size
+  claim never panics
+  claim terminates
+
   fewest = fewest_to_convict(notebook.layout, notebook.readings, accused)
     else panic("the cited belts convict, and they were read")
-  :proved(Marks.new(notebook, extra_citations: cited - fewest.size), fewest)
+  :proved(Marks.new(notebook, extra_citations: cited.size - fewest.size), fewest)
 }
 
 pub fn Scorecard.points(self) -> Int {
