@@ -1,7 +1,7 @@
 // The rules of play: spending readings, drawing boundaries and making the accusation.
 part proofs/game
 
-import ./evidence { convicts, fewest_to_convict, is_cleared, only }
+import ./evidence { convicts, fewest_to_convict, is_cleared, is_enough, is_selection, only }
 import ./group { Group }
 import ./hint { hint }
 import ./layout { Part, Watts }

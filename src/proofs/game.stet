@@ -24,3 +24,38 @@ proof fn no_more_than_listed(belts: [Int], count: Int) {
     no_more_than_listed(earlier, count)
   }
 }
+
+// Once the evidence proves the case, more readings, hints or citations never raise the score.
+pub proof fn more_never_scores_more(
+  game: Game,
+  later: Game,
+  accused: Part,
+  cited: [Int],
+  more_cited: [Int],
+) {
+  require identical(game.mystery, later.mystery)
+  require every index, reading in game.notebook.readings {
+    reading is none or later.notebook.readings.get(index) is some(some(_))
+  }
+
+  require game.notebook.hints.size <= later.notebook.hints.size
+  require every index in cited { more_cited.has(index) }
+
+  claim if game.accuse(accused, cited) returns first
+      and first.verdict == :proved
+      and later.accuse(accused, more_cited) returns second {
+    second.scorecard.points() <= first.scorecard.points()
+  }
+
+  // The fewest readings that were enough still are, so a new reading can't excuse a citation.
+  spec layout = game.notebook.layout
+  if fewest_to_convict(layout, game.notebook.readings, accused) is some(fewest) {
+    prove only(later.notebook.readings, fewest) == only(game.notebook.readings, fewest)
+    prove is_selection(later.notebook.readings, fewest)
+    prove is_enough(layout, later.notebook.readings, fewest, accused)
+  }
+
+  prove game.notebook.readings_taken() <= later.notebook.readings_taken()
+  prove range_list(0, layout.belts.size).count(index => cited.has(index))
+    <= range_list(0, layout.belts.size).count(index => more_cited.has(index))
+}
