@@ -45,6 +45,9 @@ pub spec fn is_within_rules(notebook: Notebook, belts: [Int]) -> Bool {
       <= notebook.allowance
 }
 
+// Lets other modules' claims say which case a game is, though their code can't look.
+pub spec fn Game.is_case(self, mystery: Mystery) -> Bool { identical(@mystery, mystery) }
+
 pub fn Game.new(mystery: Mystery) -> Game {
   claim identical(result.mystery, mystery) and result.notebook.boundaries.is_empty()
   claim every reading in result.notebook.readings { reading is none }
@@ -127,6 +130,8 @@ pub fn Game.accuse(self, accused: Part, cited: [Int]) -> Ruling {
       if cited.has(index) { reading == @notebook.readings[index] } else { reading is none }
     }
   }
+
+  claim if succeeds { identical(result.mystery, @mystery) }
 
   // It's proved exactly when they clear every other part.
   claim if succeeds {

@@ -9,6 +9,7 @@ import ./ending
 import ./game { Game, Refusal, Ruling, is_within_rules }
 import ./group { Group }
 import ./layout { Layout, Part, letter, max_belts }
+import ./mystery { Mystery }
 import ./notebook { Notebook }
 import ./score
 import ./sheet { belt_label, letters, write_up }
@@ -70,6 +71,9 @@ pub fn respond(edit game: Game, line: Str) -> Reply? {
   claim never panics
   claim terminates
 
+  // It's still the same case.
+  claim every mystery: Mystery { game.is_case(mystery) == (old game).is_case(mystery) }
+
   // A line that's mistyped changes nothing, and the meter is only used on the belts that it asks
   // for.
   spec floor = old game.notebook.layout
@@ -122,6 +126,11 @@ pub fn respond(edit game: Game, line: Str) -> Reply? {
     }
   } else {
     result?.ruling is none
+  }
+
+  // Nothing but a ruling or `quit` ends the game.
+  claim if result is some(reply) {
+    reply.ends_game == (reply.ruling is not none or command.parse(line, floor) returns some(:quit))
   }
 
   typed = command.parse(line, game.notebook.layout) catch mistake {

@@ -1,4 +1,6 @@
 // Plays three cases in a row, each larger than the last, and adds up their scores.
+part proofs/tour
+
 import ./blueprint { Level }
 import ./command
 import ./game { Game, Ruling, Verdict }
@@ -13,6 +15,10 @@ type Position = Int where 0 <= it < case_count
 
 // `game` is the case at `position`. It's closed once its ruling is in `rulings`.
 pub type Tour { first_number: u32, position: Position, game: Game, rulings: List<Ruling> }
+  // No case is scored twice or skipped: each earlier one has one ruling, in order.
+  claim @position <= @rulings.size <= @position + 1
+  claim every at, ruling in @rulings { identical(ruling.mystery, mystery_at(@first_number, at)) }
+  claim @game.is_case(mystery_at(@first_number, @position))
 
 table level_at(position: Position) -> Level {
   0    => :easy
@@ -21,13 +27,25 @@ table level_at(position: Position) -> Level {
 }
 
 // After the highest case number comes 0.
-fn number_at(first_number: u32, position: Position) -> u32 { first_number +% u32(position) }
+fn number_at(first_number: u32, position: Position) -> u32 {
+  claim result == (Int(first_number) + position) % 4_294_967_296
+
+  first_number +% u32(position)
+}
 
 fn mystery_at(first_number: u32, position: Position) -> Mystery {
+  claim never panics
+  claim terminates
+
   Mystery.new(level_at(position), number_at(first_number, position))
 }
 
 pub fn Tour.new(first_number: u32) -> Tour {
+  claim result.first_number == first_number and result.position == 0 and result.rulings.is_empty()
+  claim identical(result.game, Game.new(Mystery.new(:easy, first_number)))
+  claim never panics
+  claim terminates
+
   Tour { first_number, position: 0, game: Game.new(mystery_at(first_number, 0)), rulings: [] }
 }
 
@@ -40,6 +58,9 @@ pub fn Tour.is_over(self) -> Bool {
 
 // Introduces the current case.
 pub fn Tour.opening(self) -> Text {
+  claim never panics
+  claim terminates
+
   heading = session.heading(level_at(@position), number_at(@first_number, @position))
   "{heading} ({@position + 1} of {case_count})\n\n{session.opening(@game.notebook)}"
 }
@@ -47,6 +68,33 @@ pub fn Tour.opening(self) -> Text {
 // Returns none for a blank line. A reply only has `ends_game` if it ends the whole tour.
 pub fn Tour.respond(edit self, line: Str) -> Reply? {
   proved require not @is_over()
+  claim never panics
+  claim terminates
+  claim @first_number == old @first_number
+
+  // The rulings that count are just those that were announced, and the total is their scores.
+  claim match result?.ruling {
+    some(ruling) => identical(@rulings, old @rulings + [ruling])
+      and @total() == (old self).total() + ruling.scorecard.points()
+    none => identical(@rulings, old @rulings)
+  }
+
+  // Once a case has its ruling, all that can change is that `next` starts the following one afresh.
+  claim if (old @rulings).size == old @position {
+    @position == old @position
+  } else if command.is_next(line) {
+    @position == old @position + 1
+      and identical(@game, Game.new(mystery_at(@first_number, @position)))
+  } else {
+    identical(self, old self)
+  }
+
+  // It ends at a wrong verdict, at the third ruling or on `quit`, and at nothing else.
+  claim (result?.ends_game == true)
+    == (@rulings.size == 3
+      or (any ruling in @rulings { ruling.verdict == :wrong })
+      or (not command.is_next(line)
+        and command.parse(line, (old @game).notebook.layout) returns some(:quit)))
 
   if command.is_next(line) { return Reply { text: @go_on() } }
   typed = command.parse(line, @game.notebook.layout) catch _ { return @play(line) }
@@ -87,7 +135,12 @@ fn Tour.play(edit self, line: Str) -> Reply? {
   Reply { text: "{reply.text}\n\n{prompt}", ruling }
 }
 
-fn Tour.total(self) -> Int { @rulings.sum(ruling => ruling.scorecard.points()) }
+fn Tour.total(self) -> Int {
+  claim never panics
+  claim terminates
+
+  @rulings.sum(ruling => ruling.scorecard.points())
+}
 
 fn Tour.tally(self) -> Text {
   var lines = List<Text>()
@@ -107,7 +160,12 @@ table label(verdict: Verdict) -> Str {
 }
 
 // What the player is told at the end, however the tour ended.
-pub fn Tour.closing(self) -> Text { "{@tally()}\nRank: {rank(@total())}" }
+pub fn Tour.closing(self) -> Text {
+  claim never panics
+  claim terminates
+
+  "{@tally()}\nRank: {rank(@total())}"
+}
 
 table rank(total: Int) -> Str {
   220.. => "Debunker"
