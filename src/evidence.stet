@@ -204,7 +204,6 @@ fn selections(readings: Readings) -> List<List<Int>> {
         reading is not none and any shorter in chosen { belts == shorter + [index] }
       }
     } by {
-      ends_with_highest(readings[..index + 1], belts)
       prove chosen.has(belts[..belts.size - 1])
     }
 

@@ -98,11 +98,3 @@ pub proof fn own_belts_convict(machine: Machine, readings: Readings) {
     closed_group_with_plug_is_overdrawn(machine, readings, cheat)
   }
 }
-
-// A selection's other belts all come before its last.
-proof fn ends_with_highest(readings: Readings, belts: [Int]) {
-  require is_selection(readings, belts), belts.size > 0
-  claim every at in 0..belts.size - 1 { belts[at] < belts[belts.size - 1] }
-
-  if belts.size > 1 { ends_with_highest(readings, belts[..belts.size - 1]) }
-}
