@@ -7,6 +7,7 @@ its posted loss. Meter a few belts, total the power around groups of parts, and 
     stet build
     tmp/main                          # a random case
     tmp/main --level hard --case 3    # easy, normal or hard: 9, 12 or 16 parts
+    tmp/main --tour --case 6          # case 6 on easy, 7 on normal and 8 on hard
 
 ## Playing
 
@@ -16,9 +17,11 @@ its posted loss. Meter a few belts, total the power around groups of parts, and 
 | `boundary A B E` | total the power around those parts, for free |
 | `accuse E 3 7` | name the cheat and cite readings. `accuse E all` cites every one that you took |
 | `map`, `notes` | see the machine, or your readings and boundaries |
+| `score` | see what a proof would score now, and in a tour, the tally |
+| `next` | go on to a tour's next case, after an accusation |
 | `hint`, `help`, `quit` | |
 
-You get one accusation, and it's proved only if the readings that you cite clear every other part.
+You get one accusation a case, and it's proved only if the readings that you cite clear every other part.
 This spoils case 7, with a lucky guess:
 
     printf 'read 4 6\nboundary D\naccuse D 4 6\n' | tmp/main --case 7
@@ -31,6 +34,22 @@ The boundary comes out like this:
       lost  as posted             5 W
       out + lost - in            55 W
     55 W come from nowhere. The plug is inside.
+
+## Scores and the tour
+
+A proof earns 50 points, and 10 for each reading that you didn't spend. Each belt that you cite beyond
+the fewest of your readings that would prove it costs 5. Each hint costs 10, unless you've had the same
+one in that case. A proof never scores under 10, and any other accusation scores 0.
+
+    Citing 4 6 would have been enough.
+      proof              50
+      spare readings     50
+      extra citations    -5
+      hints             -20
+    Score: 75
+
+A tour adds up three cases, and ends early if you accuse an honest part. Its total earns a rank:
+Apprentice, Inspector from 100, Chief Inspector from 170 or Debunker from 220.
 
 ## How sure it is
 
@@ -60,21 +79,39 @@ The boundary comes out like this:
 - The cheat is among the suspects that a hint considers checking one at a time, and the belts that it
   lists for the cheat would convict it.
 
+**Proved, about scores:**
+- A proof's points are as given above, so it always scores more than an accusation that isn't proved.
+- The fewest readings that a scorecard finds were all taken, and prove the case. No smaller set of your
+  readings does, and nor does one of the same size with lower belts first.
+- Only asking for a hint counts as one, and the same words never count twice.
+- Once your evidence proves the case, more readings, hints or citations never raise your score.
+
+**Proved, about the tour:**
+- Each case that's behind you has exactly one ruling, made on that case. The total grows by the points
+  of each ruling as it's made, and by nothing else.
+- Once a case has its ruling, no line changes anything but `next`, which starts the following case afresh.
+- Any line but `next` leaves an open case as it would leave that case alone, with the same ruling and
+  score. The reply is the same too, apart from what's said for `score`, `help` and a ruling.
+- Of the lines that you type, just a wrong accusation, the third accusation and `quit` end it. No line
+  can crash or hang it.
+
 **Proved, about the secret:**
 - The map is settled before the plug is placed, and the allowance goes by the level and the map alone.
 - Two games that look the same give the same reply to any line, wherever their plugs are, unless the
   meter shows different readings or the line is an accusation that ends them. The opening is made
-  from the notebook alone. The proof says nothing about how long a reply takes.
+  from the notebook alone. The proof says nothing about how long a reply takes, or about the text that
+  a tour adds.
 
 **Only tested:**
 - That the program prints nothing but the case's number, the opening and those replies, and stops at
-  the accusation.
+  the accusation. The same goes for a tour, with its headings, prompts, tally and rank.
+- That a tour's levels go easy, normal, hard, and the figures that `score` gives for an open case.
 - That boundaries miss nothing: a part that isn't cleared really could hold the plug. This is
   compared with a model that searches for power on the unread belts.
 - Understanding what you type, choosing a hint or a boundary's advice, and choosing the boundaries that
   the ending shows.
-- The wording and drawing of all that's printed, including that its figures and verdict are the ones
-  that were worked out.
+- The wording and drawing of all that's printed, including that its figures, verdict and scores are
+  the ones that were worked out.
 - That belts join neighbors and all carry power, that the plug can be in any part, that the allowance
   is too small to read every belt, and that a case number keeps its case.
 
