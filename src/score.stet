@@ -55,6 +55,8 @@ pub fn for_proof(notebook: Notebook, accused: Part, cited: [Int]) -> Scorecard {
 }
 
 pub fn Scorecard.points(self) -> Int {
+  claim if self is :proved(marks, _) { result == marks.points() } else { result == 0 }
+
   match self {
     :unproved => 0
     :proved(marks, _) => marks.points()

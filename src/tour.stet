@@ -43,6 +43,7 @@ fn mystery_at(first_number: u32, position: Position) -> Mystery {
 pub fn Tour.new(first_number: u32) -> Tour {
   claim result.first_number == first_number and result.position == 0 and result.rulings.is_empty()
   claim identical(result.game, Game.new(Mystery.new(:easy, first_number)))
+  claim result.total() == 0
   claim never panics
   claim terminates
 
