@@ -1,7 +1,11 @@
 # Notes
 
 ## Open questions about the spec
-None.
+- May a rehearsal give away where the plug is? The ticket asks for the verdict that the accusation would
+  get, but an accusation is WRONG just when its part is honest. With no readings at all, `rehearse D all`
+  would then tell whether D is the cheat, which breaks rule 6. The ticket doesn't name that rule, so it's
+  kept: an honest part that the player's readings haven't cleared gets NOT PROVED, as the cheat would.
+  To have WRONG there, rule 6 needs an exception for rehearsals.
 
 ## Rules that must always hold
 1. Power balances exactly at every part except the plugged one.
@@ -18,6 +22,8 @@ None.
 8. My tour's total is exactly the sum of its scorecards. No case is scored twice or skipped, and none
    can be played on once its plug is shown.
 9. A case in a tour plays and scores just as it does alone.
+10. A rehearsal says PROVED exactly when the same accusation would be proved.
+11. A rehearsal never ends a case or a tour, and never changes my readings, boundaries, hints or score.
 
 ## Other rules
 
@@ -61,6 +67,15 @@ None.
 - Any accusation reveals the plug and every belt's power. `quit` and the end of input reveal nothing.
 - The exit code is 0 whatever the verdict, 1 if input can't be read and 2 for a wrong option. It's
   101 if output couldn't be written, which is reported only at the end, and 141 for a closed pipe.
+
+### Rehearsals
+- `rehearse` takes a part and citations as `accuse` does, has no short form, and prints only a verdict.
+  It's free, isn't a hint and never enters a tour's tally. Any accusation can follow it.
+- It says WRONG just when the readings taken, cited or not, clear the part, by any boundary, drawn or
+  not. Anything else short of a proof is NOT PROVED, though accusing that part may still be WRONG. Only
+  readings clear a part here too, even one that's driven by a caged belt.
+- Each case has one, also in a tour. A mistyped line or an unread belt is refused first, as with `accuse`,
+  and doesn't use it up. A second is refused even if it's the same as the first.
 
 ### Scores
 - An accusation that isn't proved scores 0. A proof earns 50, and 10 for each unspent reading. It loses
