@@ -1,7 +1,7 @@
 // Tells the player the verdict, and shows what was really going on.
 import ./drawing { draw_exposed }
 import ./evidence { argument, suspects }
-import ./game { Ruling }
+import ./game { Ruling, Verdict }
 import ./group { Group }
 import ./layout { name }
 import ./sheet { letters, numbers, write_up }
@@ -36,7 +36,7 @@ fn verdict(ruling: Ruling) -> Text {
       PROVED. You reach behind the {accused} and pull out a cord that carries {machine.layout.losses.sum()} W.
       The wheels slow, and stop. The inventor asks for a lawyer.
       """
-    :right_but_unproved => {
+    :not_proved => {
       others =
         Group.of(suspects(machine.layout, ruling.evidence)).without(Group.of([ruling.accused]))
       """
@@ -54,6 +54,12 @@ fn verdict(ruling: Ruling) -> Text {
 fn afterword(ruling: Ruling, readings_taken: Int) -> Text {
   match ruling.verdict {
     :proved => "You used {readings_taken} of your {ruling.mystery.allowance} readings."
-    :right_but_unproved | :wrong => "One way to prove it: read {numbers(ruling.mystery.solution)}"
+    :not_proved | :wrong => "One way to prove it: read {numbers(ruling.mystery.solution)}"
   }
+}
+
+pub table label(verdict: Verdict) -> Str {
+  :proved     => "PROVED"
+  :not_proved => "NOT PROVED"
+  :wrong      => "WRONG"
 }

@@ -24,7 +24,7 @@ pub type Game { mystery: Mystery, pub readonly notebook: Notebook }
 // Each holds a belt's index, apart from `too_few_readings`.
 pub type Refusal = out_of_reach(Int) | never_read(Int) | too_few_readings(needed: Int, left: Int)
 
-pub type Verdict = proved | right_but_unproved | wrong
+pub type Verdict = proved | not_proved | wrong
 
 pub data Ruling {
   verdict: Verdict,
@@ -169,7 +169,7 @@ pub fn Game.accuse(self, accused: Part, cited: [Int]) -> Ruling {
   verdict: Verdict = if convicts(@notebook.layout, evidence, accused) {
     :proved
   } else if accused == @mystery.machine.plug {
-    :right_but_unproved
+    :not_proved
   } else {
     :wrong
   }

@@ -46,12 +46,12 @@ test "the verdict goes by what's cited, and not by what was read" (number: u32) 
 
   game.read(mystery.solution)
   expect game.accuse(plug, mystery.solution).verdict == :proved
-  expect game.accuse(plug, []).verdict == :right_but_unproved
+  expect game.accuse(plug, []).verdict == :not_proved
   expect game.accuse((plug + 1) % 9, mystery.solution).verdict == :wrong
 
   // Without the belts that drive the cheat, whatever drives them can't be cleared.
   others = mystery.solution.filter(index => mystery.machine.layout.belts[index].to != plug)
-  expect game.accuse(plug, others).verdict == :right_but_unproved
+  expect game.accuse(plug, others).verdict == :not_proved
 }
 
 test "a boundary crosses parts off once its belts are read" (number: u32) {

@@ -3,7 +3,8 @@ part proofs/tour
 
 import ./blueprint { Level }
 import ./command
-import ./game { Game, Ruling, Verdict }
+import ./ending
+import ./game { Game, Ruling }
 import ./mystery { Mystery }
 import ./score
 import ./session { Reply }
@@ -147,17 +148,11 @@ fn Tour.tally(self) -> Text {
   var lines = List<Text>()
   for position, ruling in @rulings {
     title = "Case {number_at(@first_number, position)}, {level_at(position).name}"
-    lines.push("{title}: {label(ruling.verdict)}, {ruling.scorecard.points()}")
+    lines.push("{title}: {ending.label(ruling.verdict)}, {ruling.scorecard.points()}")
   }
 
   lines.push("Tour total: {@total()}")
   lines.join("\n")
-}
-
-table label(verdict: Verdict) -> Str {
-  :proved             => "PROVED"
-  :right_but_unproved => "NOT PROVED"
-  :wrong              => "WRONG"
 }
 
 // What the player is told at the end, however the tour ended.
