@@ -1,7 +1,10 @@
-// The rules of play: spending readings, drawing boundaries and making the accusation.
+// The rules of play: spending readings, drawing boundaries, and rehearsing and making the
+// accusation.
 part proofs/game
 
-import ./evidence { convicts, fewest_to_convict, is_cleared, is_enough, is_selection, only }
+import ./evidence {
+  convicts, fewest_to_convict, is_cleared, is_enough, is_selection, only, suspects,
+}
 import ./group { Group }
 import ./hint { hint }
 import ./layout { Part, Watts }
@@ -21,8 +24,12 @@ pub type Game { mystery: Mystery, pub readonly notebook: Notebook }
     reading is none or @notebook.layout.can_reach(index)
   }
 
-// Each holds a belt's index, apart from `too_few_readings`.
-pub type Refusal = out_of_reach(Int) | never_read(Int) | too_few_readings(needed: Int, left: Int)
+// The first two hold a belt's index.
+pub type Refusal =
+  | out_of_reach(Int)
+  | never_read(Int)
+  | too_few_readings(needed: Int, left: Int)
+  | already_rehearsed
 
 pub type Verdict = proved | not_proved | wrong
 
@@ -183,6 +190,26 @@ pub fn Game.accuse(self, accused: Part, cited: [Int]) -> Ruling {
   }
 
   Ruling { verdict, accused, evidence, mystery: @mystery, scorecard }
+}
+
+// Tries out an accusation, once a case.
+pub fn Game.rehearse(edit self, accused: Part, cited: [Int]) -> Verdict {
+  if refusal_to_cite(@notebook, cited) is some(refusal) { fail refusal }
+  if @notebook.has_rehearsed { fail Refusal.already_rehearsed }
+  @notebook.has_rehearsed = true
+  foreseen_verdict(@notebook, accused, cited)
+}
+
+// It only sees the notebook, so it can't give the plug away. An honest part that no readings have
+// cleared gets the same verdict as the cheat would.
+fn foreseen_verdict(notebook: Notebook, accused: Part, cited: [Int]) -> Verdict {
+  if convicts(notebook.layout, only(notebook.readings, cited), accused) {
+    :proved
+  } else if suspects(notebook.layout, notebook.readings).has(accused) {
+    :not_proved
+  } else {
+    :wrong
+  }
 }
 
 fn refusal_to_cite(notebook: Notebook, cited: [Int]) -> Refusal? {

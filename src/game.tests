@@ -68,3 +68,32 @@ test "a boundary crosses parts off once its belts are read" (number: u32) {
   )
   expect game.notebook.suspects() == cheat
 }
+
+test "a rehearsal gets the accusation's verdict, unless that would give the plug away" (
+  number: u32,
+  skipped: Request,
+  uncited: Request,
+) {
+  set_time_limit(120s)
+  mystery = Mystery.new(:easy, number)
+  var game = Game.new(mystery)
+  game.read(mystery.solution.filter(index => skipped.all(other => other != index)))
+  cited = game.notebook.belts_read().filter(index => uncited.all(other => other != index))
+  uncleared = suspects(game.notebook.layout, game.notebook.readings)
+  for part in Group.whole(9).parts() {
+    var rehearsed = copy game
+    ruling = game.accuse(part, cited)
+    is_secret = part != mystery.machine.plug and uncleared.has(part)
+    expect rehearsed.rehearse(part, cited) == if is_secret { :not_proved } else { ruling.verdict }
+    expect rehearsed.accuse(part, cited) == ruling
+  }
+}
+
+test "a case has one rehearsal, which a refusal doesn't use up" {
+  var game = Game.new(Mystery.new(:normal, 7))
+  expect game.rehearse(3, [3, 5]) fails :never_read(3)
+  game.read([3, 5])
+  expect game.rehearse(3, [3, 5]) == :proved
+  expect game.rehearse(3, [4]) fails :never_read(4)
+  expect game.rehearse(3, [3, 5]) fails :already_rehearsed
+}

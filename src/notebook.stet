@@ -11,6 +11,7 @@ pub data Notebook {
   readings: List<Watts?>,
   boundaries: List<Group> = [],
   hints: List<Text> = [],  // each different one that was given
+  has_rehearsed: Bool = false,
 } where readings.size == layout.belts.size
 
 pub fn Notebook.readings_taken(self) -> Int { @readings.count(reading => reading is not none) }

@@ -250,5 +250,6 @@ fn explain_refusal(refusal: Refusal) -> Text {
     :too_few_readings(_, 0) => "Your meter is spent. You can still draw boundaries, and accuse."
     :too_few_readings(needed, left) =>
       "That takes {needed} readings, and you have {left}. Nothing was read."
+    :already_rehearsed => "You've had your rehearsal for this case."
   }
 }
