@@ -7,6 +7,7 @@ pub type Command =
   | read(List<Int>)
   | boundary(Group)
   | accuse(Part, Citation)
+  | rehearse(Part, Citation)
   | map
   | notes
   | score
@@ -18,11 +19,12 @@ pub type Citation = every_reading | belts(List<Int>)
 
 pub type Mistake = unknown_command | no_such_part(Text) | no_such_belt(Text) | usage(Verb)
 
-// Quitting and accusing end the game, so they have to be spelled out.
+// Quitting, accusing and rehearsing can't be taken back, so they have to be spelled out.
 pub table Verb | short: Str? | usage: Str {
   read         | "r"         | "read BELT..."
   boundary     | "b"         | "boundary PART..."
   accuse       | none        | "accuse PART BELT..., or accuse PART all"
+  rehearse     | none        | "rehearse PART BELT..., or rehearse PART all"
   map          | "m"         | "map"
   notes        | "n"         | "notes"
   score        | none        | "score"
@@ -44,9 +46,10 @@ pub fn parse(line: Str, layout: Layout) -> Command? {
     (:boundary, ["all"]) => :boundary(Group.whole(layout.losses.size))
     (:boundary, [_, ..]) =>
       :boundary(Group.of(operands.flat_map(word => parse_parts(word, layout))))
-    (:accuse, [part, "all"]) => :accuse(parse_part(part, layout), :every_reading)
     (:accuse, [part, _, ..]) =>
-      :accuse(parse_part(part, layout), :belts(parse_belts(operands[1..], layout)))
+      :accuse(parse_part(part, layout), parse_citation(operands[1..], layout))
+    (:rehearse, [part, _, ..]) =>
+      :rehearse(parse_part(part, layout), parse_citation(operands[1..], layout))
     (:map, []) => :map
     (:notes, []) => :notes
     (:score, []) => :score
@@ -61,6 +64,10 @@ pub fn parse(line: Str, layout: Layout) -> Command? {
 pub fn is_next(line: Str) -> Bool { tidy(line).trim() == "next" }
 
 fn tidy(line: Str) -> Text { line.lower_ascii().replace(",", " ") }
+
+fn parse_citation(words: [Str], layout: Layout) -> Citation {
+  if words is ["all"] { :every_reading } else { :belts(parse_belts(words, layout)) }
+}
 
 // The belts come back in order, once each.
 fn parse_belts(words: [Str], layout: Layout) -> List<Int> {

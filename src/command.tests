@@ -13,6 +13,8 @@ test parsed {
   "b all"              => :boundary(Group.whole(6))
   "accuse Bellows 3,1" => :accuse(1, :belts([0, 2]))
   "accuse f all"       => :accuse(5, :every_reading)
+  "Rehearse Cam 3,1 3" => :rehearse(2, :belts([0, 2]))
+  "rehearse f all"     => :rehearse(5, :every_reading)
   "m"                  => :map
   "notes"              => :notes
   "Score"              => :score
@@ -35,6 +37,8 @@ test "a part has to be one on the map" {
 test "a slip doesn't end the game" {
   expect parsed(each("a b 1", "q", "dance")) fails :unknown_command
   expect parsed(each("accuse", "accuse b")) fails :usage(:accuse)
+  expect parsed(each("rehearse", "rehearse b")) fails :usage(:rehearse)
+  expect parsed(each("accuse b all 1", "rehearse b all 1")) fails Mistake.no_such_belt("all")
   expect parsed("accuse ab 1") fails :no_such_part(_)
   expect parsed("quit now") fails :usage(:quit)
 }

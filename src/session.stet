@@ -21,6 +21,7 @@ const commands = """
   read 3 7         meter these belts, for one reading each
   boundary A B E   total the power around these parts, for free
   accuse E 3 7     name the cheat and cite your readings (or: accuse E all)
+  rehearse E 3 7   try out an accusation, once a case, and play on
   map, notes       look at the machine, or at your readings and boundaries
   score            see your points: spare readings add, and hints take away
   hint, help, quit
@@ -145,6 +146,7 @@ fn obey(edit game: Game, typed: Command) -> Reply {
     :read(belts) => Reply { text: read(edit game, belts) }
     :boundary(group) => Reply { text: draw_boundary(edit game, group) }
     :accuse(part, citation) => accuse(game, part, citation)
+    :rehearse(part, citation) => Reply { text: rehearse(edit game, part, citation) }
     :map => Reply { text: "{draw_notebook(game.notebook)}\n{status(game.notebook)}" }
     :notes => Reply { text: notes(game.notebook) }
     :score => Reply { text: score.prospects(game.notebook) }
@@ -188,13 +190,20 @@ fn draw_boundary(edit game: Game, group: Group) -> Text {
 }
 
 fn accuse(game: Game, part: Part, citation: Citation) -> Reply {
-  cited = match citation {
-    :every_reading => game.notebook.belts_read()
+  ruling = game.accuse(part, belts_cited(game.notebook, citation))
+  Reply { text: ending.announce(ruling, game.notebook.readings_taken()), ends_game: true, ruling }
+}
+
+fn rehearse(edit game: Game, part: Part, citation: Citation) -> Text {
+  verdict = game.rehearse(part, belts_cited(game.notebook, citation))
+  "Rehearsal: {ending.label(verdict)}."
+}
+
+fn belts_cited(notebook: Notebook, citation: Citation) -> List<Int> {
+  match citation {
+    :every_reading => notebook.belts_read()
     :belts(belts) => belts
   }
-
-  ruling = game.accuse(part, cited)
-  Reply { text: ending.announce(ruling, game.notebook.readings_taken()), ends_game: true, ruling }
 }
 
 fn notes(notebook: Notebook) -> Text {

@@ -22,6 +22,8 @@ table Slip   | line: Str              | answer: Str {
   caged      | "read 1 9"             | "Belt 9 is caged, out of your meter's reach. Nothing was read."
   greedy     | "r 1 2 3 4 5 6 7 8 10" | "That takes 9 readings, and you have 8. Nothing was read."
   bluff      | "accuse d 4"           | "You haven't read belt 4, so you can't cite it. Nobody was accused."
+  bare_trial | "rehearse d"           | "Write it like this: rehearse PART BELT..., or rehearse PART all"
+  rash_trial | "rehearse d 4"         | "You haven't read belt 4, so you can't cite it. Nobody was accused."
 }
 
 test "a slip is explained, and costs nothing" {
@@ -198,6 +200,38 @@ test "help explains the points" {
   expect say(edit game, "help").contains("A proof scores 50 points, and 10 more for each reading")
 }
 
+fn rehearsal_after(first_line: Str, accusation: Str) -> Text {
+  var game = new_game()
+  _ = say(edit game, first_line)
+  say(edit game, "rehearse {accusation}")
+}
+
+test rehearsal_after {
+  "r 4 6", "d all"   => "Rehearsal: PROVED."
+  "r 4 6", "d 4"     => "Rehearsal: NOT PROVED."
+  "r 4 6", "c all"   => "Rehearsal: WRONG."
+
+  // A reading that isn't cited is no secret, so it still shows that a part is honest.
+  "r 4 6", "c 4"     => "Rehearsal: WRONG."
+
+  // These readings leave just the Cam and the Drum, and a rehearsal mustn't tell them apart.
+  "r 3 5 6", "a all" => "Rehearsal: WRONG."
+  "r 3 5 6", "c all" => "Rehearsal: NOT PROVED."
+  "r 3 5 6", "d all" => "Rehearsal: NOT PROVED."
+}
+
+test "a rehearsal leaves the rest of the game as it would have been" {
+  var game = new_game()
+  for line in ["hint", "r 4 6", "b cd"] { _ = say(edit game, line) }
+  var unrehearsed = copy game
+  line = each("rehearse d all", "rehearse d 4", "rehearse a all")
+  expect say(edit game, line).starts_with("Rehearsal: ")
+  expect say(edit game, line) == "You've had your rehearsal for this case."
+  for later in ["map", "notes", "score", "hint", "r 5", each("accuse d all", "accuse a 4")] {
+    expect respond(edit game, later) == respond(edit unrehearsed, later)
+  }
+}
+
 // Two cases with the same map, and their plugs in different parts.
 fn twin_cases(level: Level, seed: u32) -> (Mystery, Mystery) {
   var rng = random.new(seed)
@@ -230,4 +264,12 @@ test "two plugs look the same until a reading tells them apart" (level: Level, s
   for line in lines + ["map", "notes", "hint", "score", "help", "quit"] {
     expect respond(edit game, line) == respond(edit twin, line)
   }
+}
+
+test "a rehearsal doesn't tell two plugs apart" (level: Level, seed: u32) {
+  set_time_limit(120s)
+  (one, other) = twin_cases(level, seed)
+  var game = Game.new(one), twin = Game.new(other)
+  line = "rehearse {letter(one.machine.plug)} all"
+  expect say(edit game, line) == say(edit twin, line)
 }

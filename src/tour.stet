@@ -105,7 +105,7 @@ pub fn Tour.respond(edit self, line: Str) -> Reply? {
     :score => Reply { text: "{@tally()}\n{score.prospects(@game.notebook)}" }
     :help => Reply { text: "{session.help()}\n\n{about_tour}" }
     :quit => session.farewell()
-    :read(_) | :boundary(_) | :accuse(_, _) | :map | :notes | :hint => @play(line)
+    :read(_) | :boundary(_) | :accuse(_, _) | :rehearse(_, _) | :map | :notes | :hint => @play(line)
   }
 }
 

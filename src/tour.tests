@@ -18,8 +18,18 @@ fn waiting_tour() -> Tour {
 
 test "a closed case can't be played on" {
   var tour = waiting_tour()
-  line =
-    each("read 1", "b e", "accuse E all", "map", "notes", "hint", "xyzzy", "read 99", "quit now")
+  line = each(
+    "read 1",
+    "b e",
+    "accuse E all",
+    "rehearse E all",
+    "map",
+    "notes",
+    "hint",
+    "xyzzy",
+    "read 99",
+    "quit now",
+  )
   expect say(edit tour, line) == "This case is closed. Type next, score or quit."
   expect tour == waiting_tour()
 }
@@ -40,6 +50,20 @@ test "a case can't be skipped, even by an accusation that's refused" {
   expect say(edit tour, "score")
     == "Tour total: 0\nHints taken: 0. A proof now would score 120 at most."
   expect tour == Tour.new(6)
+}
+
+test "each case has its own rehearsal, which neither closes it nor enters the tally" {
+  var tour = Tour.new(6)
+  _ = say(edit tour, "read 5 7 8")
+  (accusation, verdict) = each(("E all", "PROVED"), ("E 5", "NOT PROVED"), ("A all", "WRONG"))
+  expect say(edit tour, "rehearse {accusation}") == "Rehearsal: {verdict}."
+  expect say(edit tour, "rehearse E all") == "You've had your rehearsal for this case."
+  expect say(edit tour, "next") == "Accuse a part first."
+  expect say(edit tour, "score").starts_with("Tour total: 0\n")
+
+  _ = say(edit tour, "accuse E all")
+  _ = say(edit tour, "next")
+  expect say(edit tour, "rehearse D all") == "Rehearsal: NOT PROVED."
 }
 
 test rank {

@@ -27,6 +27,7 @@ can't reach a caged belt. Find the cheat, and prove it.
 read 3 7         meter these belts, for one reading each
 boundary A B E   total the power around these parts, for free
 accuse E 3 7     name the cheat and cite your readings (or: accuse E all)
+rehearse E 3 7   try out an accusation, once a case, and play on
 map, notes       look at the machine, or at your readings and boundaries
 score            see your points: spare readings add, and hints take away
 hint, help, quit
@@ -115,6 +116,7 @@ can't reach a caged belt. Find the cheat, and prove it.
 read 3 7         meter these belts, for one reading each
 boundary A B E   total the power around these parts, for free
 accuse E 3 7     name the cheat and cite your readings (or: accuse E all)
+rehearse E 3 7   try out an accusation, once a case, and play on
 map, notes       look at the machine, or at your readings and boundaries
 score            see your points: spare readings add, and hints take away
 hint, help, quit
@@ -207,6 +209,7 @@ can't reach a caged belt. Find the cheat, and prove it.
 read 3 7         meter these belts, for one reading each
 boundary A B E   total the power around these parts, for free
 accuse E 3 7     name the cheat and cite your readings (or: accuse E all)
+rehearse E 3 7   try out an accusation, once a case, and play on
 map, notes       look at the machine, or at your readings and boundaries
 score            see your points: spare readings add, and hints take away
 hint, help, quit
