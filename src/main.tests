@@ -113,14 +113,19 @@ test "leaving a tour scores nothing for the open case, and doesn't spoil it" wit
 }
 
 // All that each of these prints is in transcripts/, under its name.
-table Sitting  | options: Str               | input: Str {
-  lean_proof   | "--level normal --case 7"  | "score\nnext\nread 4 6\naccuse D 4 6\n"
-  hinted_proof | "--level normal --case 7"  | "hint\nread 9\nhint\nread 4 5 6\nhint\nscore\naccuse D all\n"
-  least_proof  | "--level normal --case 7"  | "hint\nboundary A B C D E I\nread 5 6 7 13\nhint\nboundary C D\nread 3\nhint\nboundary C\nread 4\nread 1\nhint\nscore\naccuse D all\n"
-  tied_proofs  | "--level easy --case 4"    | "read 4 5 6 7 9\naccuse F 4 7 9\n"
-  full_tour    | "--tour --case 6"          | "read 4 6 7 8 5\naccuse E 5 7 8\nscore\nread 1\nnext\nnext\nread 4 6\nscore\naccuse D 4 6\nnext\nread 1 7 10 11 3 4 6 9\naccuse G all\n"
-  wrong_tour   | "--tour --case 4294967295" | "read 4\naccuse G all\nnext\naccuse C all\nnext\n"
-  left_tour    | "--tour --case 6"          | "hint\nread 4 6 7 8 5\naccuse E 5 7 8\naccuse A all\nnext\nscore\nread 4 6\nquit\n"
+table Sitting        | options: Str               | input: Str {
+  lean_proof         | "--level normal --case 7"  | "score\nnext\nread 4 6\naccuse D 4 6\n"
+  hinted_proof       | "--level normal --case 7"  | "hint\nread 9\nhint\nread 4 5 6\nhint\nscore\naccuse D all\n"
+  least_proof        | "--level normal --case 7"  | "hint\nboundary A B C D E I\nread 5 6 7 13\nhint\nboundary C D\nread 3\nhint\nboundary C\nread 4\nread 1\nhint\nscore\naccuse D all\n"
+  tied_proofs        | "--level easy --case 4"    | "read 4 5 6 7 9\naccuse F 4 7 9\n"
+  full_tour          | "--tour --case 6"          | "read 4 6 7 8 5\naccuse E 5 7 8\nscore\nread 1\nnext\nnext\nread 4 6\nscore\naccuse D 4 6\nnext\nread 1 7 10 11 3 4 6 9\naccuse G all\n"
+  wrong_tour         | "--tour --case 4294967295" | "read 4\naccuse G all\nnext\naccuse C all\nnext\n"
+  left_tour          | "--tour --case 6"          | "hint\nread 4 6 7 8 5\naccuse E 5 7 8\naccuse A all\nnext\nscore\nread 4 6\nquit\n"
+  proved_rehearsal   | "--level normal --case 7"  | "read 4 6\nscore\nrehearse D all\nscore\nnotes\naccuse D 4 6\n"
+  short_rehearsal    | "--level easy --case 6"    | "read 4 5 6 7 8\nrehearse E 5 7\nrehearse E 5 7 8\naccuse E 5 7 8\n"
+  refused_rehearsals | "--level normal --case 7"  | "read 4 6\nrehearse\nrehearse D\nrehearse z 4\nrehearse D 99\nrehearse D 4 5\nrehearse d 6 4 4\nrehearse D 5\nrehearse D all\nquit\n"
+  wrong_rehearsal    | "--level normal --case 7"  | "read 5 6 7 13\nrehearse F all\nread 4\naccuse D 4 6\n"
+  rehearsed_tour     | "--tour --case 6"          | "read 5 7 8\nrehearse A all\nscore\nnext\naccuse E all\nrehearse E all\nnext\nread 4 6\nrehearse D 4 6\nscore\nquit\n"
 }
 
 const transcripts = embed "transcripts/"

@@ -34,3 +34,13 @@ grep -q '^Tour total: 80$' out
 printf 'read 2 3 8 9 12 13 14 16 17 19\naccuse m all\n' | "$PROGRAM" --level hard --case 594 > out
 grep -q '^Citing 13 19 would have been enough' out
 grep -q '^Score: 10$' out
+
+# A rehearsal can cite a million belts, and no amount of asking gets a second.
+{
+  printf 'read 13 19\nrehearse m'
+  yes ' 13 19' | head -n 500000 | tr -d '\n'
+  printf '\n'
+  yes 'rehearse m all' | head -n 30000
+} | "$PROGRAM" --level hard --case 594 > out
+test "$(grep '^Rehearsal' out)" = 'Rehearsal: PROVED.'
+test "$(grep -c 'had your rehearsal' out)" = 30000

@@ -1,0 +1,59 @@
+FIND THE HIDDEN PLUG: case 7, normal
+
+"It runs forever," says the inventor, "on nothing at all!" Yet by the posted
+figures it loses 55 W. One part is wired to the wall, and every other passes
+on what it receives, less its loss. Your meter is good for 8 readings, and
+can't reach a caged belt. Find the cheat, and prove it.
+
++- A -------+         +- B -------+         +- C -------+         +- D -------+
+| Axle      |<---(1)--| Bellows   |<---(3)--| Cam       |<---(4)--| Drum      |
+| loses 7 W |         | loses 5 W |         | loses 5 W |         | loses 5 W |
++-----------+         +-----------+         +-----------+         +-----------+
+   |                                           ^                     ^
+  (2)                                         (5)                   (6)
+   v                                           |                     |
++- E -------+         +- F -------+         +- G -------+         +- H -------+
+| Eccentric |<---(7)--| Flywheel  |<###(9)##| Governor  |--(10)-->| Hub       |
+| loses 2 W |         | loses 3 W |  caged  | loses 3 W |         | loses 8 W |
++-----------+         +-----------+         +-----------+         +-----------+
+   |                                           ^                     #
+  (8)                                         (11)                  (12) caged
+   v                                           |                     v
++- I -------+         +- J -------+         +- K -------+         +- L -------+
+| Idler     |--(13)-->| Jackshaft |--(14)-->| Kicker    |<--(15)--| Lantern   |
+| loses 2 W |         | loses 1 W |         | loses 7 W |         | loses 7 W |
++-----------+         +-----------+         +-----------+         +-----------+
+
+read 3 7         meter these belts, for one reading each
+boundary A B E   total the power around these parts, for free
+accuse E 3 7     name the cheat and cite your readings (or: accuse E all)
+rehearse E 3 7   try out an accusation, once a case, and play on
+map, notes       look at the machine, or at your readings and boundaries
+score            see your points: spare readings add, and hints take away
+hint, help, quit
+
+Readings left: 8 of 8. Suspects: A B C D E F G H I J K L
+
+Meter on belt 4, D to C: 71 W
+Meter on belt 6, H to D: 21 W
+Readings left: 6 of 8. Suspects: A B C D E F G H I J K L
+
+Write it like this: rehearse PART BELT..., or rehearse PART all
+
+Write it like this: rehearse PART BELT..., or rehearse PART all
+
+There's no part "z". They go from A to L.
+
+There's no belt "99". They go from 1 to 15.
+
+You haven't read belt 5, so you can't cite it. Nobody was accused.
+
+Rehearsal: PROVED.
+
+You haven't read belt 5, so you can't cite it. Nobody was accused.
+
+You've had your rehearsal for this case.
+
+You pack up your meter. The wheels keep turning.
+
+To play this case again: --level normal --case 7
