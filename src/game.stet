@@ -58,7 +58,7 @@ pub spec fn Game.is_case(self, mystery: Mystery) -> Bool { identical(@mystery, m
 pub fn Game.new(mystery: Mystery) -> Game {
   claim identical(result.mystery, mystery) and result.notebook.boundaries.is_empty()
   claim every reading in result.notebook.readings { reading is none }
-  claim result.notebook.hints.is_empty()
+  claim result.notebook.hints.is_empty() and not result.notebook.has_rehearsed
 
   layout = mystery.machine.layout
   readings: List<Watts?> = List.filled(layout.belts.size, none)
@@ -194,6 +194,38 @@ pub fn Game.accuse(self, accused: Part, cited: [Int]) -> Ruling {
 
 // Tries out an accusation, once a case.
 pub fn Game.rehearse(edit self, accused: Part, cited: [Int]) -> Verdict {
+  // It's granted once, for citations that an accusation could make. Those are checked first.
+  spec before = old self
+  claim succeeds
+    == (not before.notebook.has_rehearsed
+      and every index in cited { @notebook.readings.get(index) is some(some(_)) })
+  claim if fails refusal {
+    refusal == (refusal_to_cite(before.notebook, cited) else Refusal.already_rehearsed)
+  }
+
+  // All that it changes is that it's been had.
+  claim if fails { identical(self, before) } else { @notebook.has_rehearsed }
+  claim identical(@mystery, before.mystery)
+  claim @notebook == Notebook { ..before.notebook, has_rehearsed: @notebook.has_rehearsed }
+
+  // The verdict comes from what the player knows.
+  claim if succeeds { result == foreseen_verdict(@notebook, accused, cited) }
+
+  // It's proved exactly when the accusation would be, and it never calls the cheat honest.
+  claim if succeeds and before.accuse(accused, cited) returns ruling {
+    (result == :proved) == (ruling.verdict == :proved)
+  }
+
+  claim if succeeds and accused == @mystery.machine.plug { result != :wrong }
+
+  // The two only differ on an honest part that the readings taken haven't cleared.
+  spec is_secret = accused != before.mystery.machine.plug
+    and accused < before.notebook.layout.losses.size
+    and not is_cleared(before.notebook.layout, before.notebook.readings, accused)
+  claim if succeeds and before.accuse(accused, cited) returns ruling {
+    result == if is_secret { :not_proved } else { ruling.verdict }
+  }
+
   if refusal_to_cite(@notebook, cited) is some(refusal) { fail refusal }
   if @notebook.has_rehearsed { fail Refusal.already_rehearsed }
   @notebook.has_rehearsed = true

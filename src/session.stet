@@ -129,6 +129,32 @@ pub fn respond(edit game: Game, line: Str) -> Reply? {
     result?.ruling is none
   }
 
+  // A rehearsal says PROVED exactly when the same accusation would be proved.
+  spec had_rehearsed = old game.notebook.has_rehearsed
+  claim if command.parse(line, floor) returns some(:rehearse(part, citation)) {
+    cited = match citation {
+      :every_reading => (old game.notebook).belts_read()
+      :belts(belts) => belts
+    }
+
+    if not had_rehearsed and (old game).accuse(part, cited) returns ruling {
+      result is some(reply) and (reply.text == "Rehearsal: PROVED.") == (ruling.verdict == :proved)
+    }
+  }
+
+  // A rehearsal is used up just by one that cites readings that were taken, and is never given
+  // back. It changes nothing else in the notebook.
+  claim if command.parse(line, floor) returns some(:rehearse(_, citation)) {
+    is_well_cited = match citation {
+      :every_reading => true
+      :belts(belts) => every index in belts { game.notebook.readings.get(index) is some(some(_)) }
+    }
+
+    game.notebook == Notebook { ..old game.notebook, has_rehearsed: had_rehearsed or is_well_cited }
+  } else {
+    game.notebook.has_rehearsed == had_rehearsed
+  }
+
   // Nothing but a ruling or `quit` ends the game.
   claim if result is some(reply) {
     reply.ends_game == (reply.ruling is not none or command.parse(line, floor) returns some(:quit))

@@ -91,6 +91,11 @@ pub fn Tour.respond(edit self, line: Str) -> Reply? {
     identical(self, old self)
   }
 
+  // A rehearsal never enters the tally, or ends the tour.
+  claim if command.parse(line, (old @game).notebook.layout) returns some(:rehearse(_, _)) {
+    identical(@rulings, old @rulings) and result?.ends_game != true
+  }
+
   // It ends at a wrong verdict, at the third ruling or on `quit`, and at nothing else.
   claim (result?.ends_game == true)
     == (@rulings.size == 3

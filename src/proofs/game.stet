@@ -59,3 +59,20 @@ pub proof fn more_never_scores_more(
   prove range_list(0, layout.belts.size).count(index => cited.has(index))
     <= range_list(0, layout.belts.size).count(index => more_cited.has(index))
 }
+
+// After a rehearsal, any accusation gets the ruling and the score that it would have got before.
+pub fn rehearsal_is_free(
+  game: Game,
+  tried: Part,
+  tried_citing: [Int],
+  accused: Part,
+  cited: [Int],
+) -> ProofOnly<Bool> fails nothing {
+  claim result
+
+  var rehearsed = copy game
+  _ = rehearsed.rehearse(tried, tried_citing) catch _ {}
+  before = some(game.accuse(accused, cited)) catch _ { none }
+  after = some(rehearsed.accuse(accused, cited)) catch _ { none }
+  proof_only(identical(before, after))
+}
