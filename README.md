@@ -16,6 +16,7 @@ its posted loss. Meter a few belts, total the power around groups of parts, and 
 | `read 3 7` | meter those belts, for one reading each. A caged belt is out of reach |
 | `boundary A B E` | total the power around those parts, for free |
 | `accuse E 3 7` | name the cheat and cite readings. `accuse E all` cites every one that you took |
+| `rehearse E 3 7` | try out an accusation for free, once a case, and play on |
 | `map`, `notes` | see the machine, or your readings and boundaries |
 | `score` | see what a proof would score now, and in a tour, the tally |
 | `next` | go on to a tour's next case, after an accusation |
@@ -34,6 +35,10 @@ The boundary comes out like this:
       lost  as posted             5 W
       out + lost - in            55 W
     55 W come from nowhere. The plug is inside.
+
+A rehearsal says PROVED if the accusation would be proved, WRONG if your readings, cited or not, clear
+that part, and otherwise NOT PROVED. It never gives the plug away, so NOT PROVED doesn't mean that you
+have the right part: accusing it could still be WRONG.
 
 ## Scores and the tour
 
@@ -85,6 +90,14 @@ Apprentice, Inspector from 100, Chief Inspector from 170 or Debunker from 220.
   readings does, and nor does one of the same size with lower belts first.
 - Only asking for a hint counts as one, and the same words never count twice.
 - Once your evidence proves the case, more readings, hints or citations never raise your score.
+
+**Proved, about rehearsals:**
+- A case starts with one. It's granted exactly when it cites only readings that you took, and nothing
+  else uses it up or gives it back.
+- It says PROVED exactly when the same accusation would be proved. Its verdict is the accusation's, except
+  that an honest part that your readings haven't cleared is not proved. It never calls the cheat honest.
+- It never ends a case or a tour, enters the tally, or changes your readings, boundaries or hints. Any
+  accusation gets the same ruling and score after it as before.
 
 **Proved, about the tour:**
 - Each case that's behind you has exactly one ruling, made on that case. The total grows by the points
