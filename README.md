@@ -60,17 +60,19 @@ Apprentice, Inspector from 100, Chief Inspector from 170 or Debunker from 220.
 
 **Proved, about the books:**
 - Power balances exactly at every part but the plugged one, which makes up all of the losses.
-- The readings in your notebook are true. They never exceed the allowance or include a caged belt.
+- Your readings are true. They never exceed the allowance or include a caged belt.
 - A request for readings is granted exactly when its belts can be reached and the allowance covers
   the new ones. One that's refused, or a line that isn't understood, changes nothing.
 - Once every belt across a boundary is read, its total is exactly 0 W, or the plug's whole power if
   the plug is inside, and it says which side has the plug. It also decides sooner, whenever one side
   is known to give more than it gets. It never blames a group of honest parts or clears the cheat.
-- Whether more readings could ever decide a boundary is worked out exactly.
+- The game knows whether any figures on a boundary's unread, uncaged belts would decide it. That
+  includes figures that your other readings rule out, so a reading that it suggests may be wasted.
 - Every boundary that you draw is kept. The suspects are just the parts that those haven't cleared, and
   the cheat stays among them.
 - You can cite just the readings that you took. An accusation is proved exactly when those that you
-  cite clear every other part, by some boundary that leaves the part out and gives more than it gets.
+  cite clear every other part. A part is cleared if they show that some group without it gives more
+  than it gets, whether or not you drew that boundary.
 - The ruling that's announced is on the part that you named and the readings that you cited. An honest
   part is never convicted, and an accusation of the cheat is never ruled wrong.
 
@@ -78,55 +80,59 @@ Apprentice, Inspector from 100, Chief Inspector from 170 or Debunker from 220.
 - Setting a case always ends, and never crashes, for every level and case number. Nor can the opening,
   or the reply to any line, crash or hang.
 - Every case has a solution whose readings the meter grants, and which gets the verdict "proved".
-- It takes no luck. A detective who sees only the map and its own readings proves the case within the
-  allowance, and would wherever else on that map a plug could be set. After any readings of yours, it
-  still needs no more than the worst case that it states, though you may not have that many left.
-- The cheat is among the suspects that a hint considers checking one at a time, and the belts that it
-  lists for the cheat would convict it.
+- It takes no luck. The game has a plan that goes by the map and the readings alone, and proves the case
+  within the allowance, wherever on that map the plug could be set. It's never set where cages would
+  make a proof impossible, as in a part that a caged belt drives.
+- The plan can take over after any readings of yours, and needs no more readings than it says, though
+  you may not have that many left.
+- When you're short of readings, a hint may check one suspect from a list. The cheat is always on that
+  list, and the belts that are listed for it would convict it.
 
 **Proved, about scores:**
 - A proof's points are as given above, so it always scores more than an accusation that isn't proved.
-- The fewest readings that a scorecard finds were all taken, and prove the case. No smaller set of your
-  readings does, and nor does one of the same size with lower belts first.
-- Only asking for a hint counts as one, and the same words never count twice.
+- The belts that "would have been enough" are ones that you read, and prove the case. No smaller set of
+  your readings does. On a tie, it's the set with the lowest belts first.
+- You're only charged for a hint that you asked for, and never twice in a case for the same words.
 - Once your evidence proves the case, more readings, hints or citations never raise your score.
 
 **Proved, about rehearsals:**
-- A case starts with one. It's granted exactly when it cites only readings that you took, and nothing
-  else uses it up or gives it back.
-- It says PROVED exactly when the same accusation would be proved. Its verdict is the accusation's, except
-  that an honest part that your readings haven't cleared is not proved. It never calls the cheat honest.
+- You get one a case, and can cite just the readings that you took. One that's refused doesn't use it up.
+- It says PROVED exactly when the same accusation would be proved, and WRONG exactly when your readings
+  clear that part. It never calls the cheat honest.
 - It never ends a case or a tour, enters the tally, or changes your readings, boundaries or hints. Any
   accusation gets the same ruling and score after it as before.
 
 **Proved, about the tour:**
-- Each case that's behind you has exactly one ruling, made on that case. The total grows by the points
-  of each ruling as it's made, and by nothing else.
+- Each case that's behind you has exactly one ruling, made on that case, and no later line changes it.
+  The total starts at 0, and each ruling adds exactly its own points.
 - Once a case has its ruling, no line changes anything but `next`, which starts the following case afresh.
-- Any line but `next` leaves an open case as it would leave that case alone, with the same ruling and
-  score. The reply is the same too, apart from what's said for `score`, `help` and a ruling.
-- Of the lines that you type, just a wrong accusation, the third accusation and `quit` end it. No line
-  can crash or hang it.
+- A case plays and scores in a tour just as it does on its own. The replies are the same too, apart from
+  those to `next`, `score`, `help` and the accusation.
+- A wrong accusation, the third accusation or `quit` ends the tour, and no other line does. No line can
+  crash or hang it.
 
 **Proved, about the secret:**
 - The map is settled before the plug is placed, and the allowance goes by the level and the map alone.
 - Two games that look the same give the same reply to any line, wherever their plugs are, unless the
   meter shows different readings or the line is an accusation that ends them. The opening is made
-  from the notebook alone. The proof says nothing about how long a reply takes, or about the text that
-  a tour adds.
+  only from what you may know. The proof says nothing about how long a reply takes, or about the text
+  that a tour adds.
 
 **Only tested:**
 - That the program prints nothing but the case's number, the opening and those replies, and stops at
   the accusation. The same goes for a tour, with its headings, prompts, tally and rank.
-- That a tour's levels go easy, normal, hard, and the figures that `score` gives for an open case.
+- That a tour's second and third cases are the ones that their headings name: N+1 on normal and N+2 on
+  hard.
+- The figures that `score` gives for an open case.
 - That boundaries miss nothing: a part that isn't cleared really could hold the plug. This is
   compared with a model that searches for power on the unread belts.
 - Understanding what you type, choosing a hint or a boundary's advice, and choosing the boundaries that
   the ending shows.
 - The wording and drawing of all that's printed, including that its figures, verdict and scores are
   the ones that were worked out.
-- That belts join neighbors and all carry power, that the plug can be in any part, that the allowance
-  is too small to read every belt, and that a case number keeps its case.
+- That belts join neighbors and all carry power, that the allowance is too small to read every belt,
+  and that a case number keeps its case.
+- That every part is the cheat in some case.
 
 The proofs take Stet's own libraries as correct, and suppose that memory doesn't run out. The longer
 ones are in src/proofs/.
