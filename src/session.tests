@@ -171,6 +171,23 @@ test "a hint doesn't throw away a win that's still sure" {
   follow_hints_to_a_proof(edit game)
 }
 
+fn hint_after(level: Level, number: u32, belts: Str, parts: Str) -> Text {
+  var game = Game.new(Mystery.new(level, number))
+  _ = say(edit game, "read {belts}")
+  _ = say(edit game, "boundary {parts}")
+  say(edit game, "hint")
+}
+
+test "a hint finds a last reading that's sure to win" {
+  (level, number, belts, parts, sure) = each(
+    (Level.normal, 1496, "2 4 6 7 9 10 11", "B C D", 5),
+    (Level.easy, 1354, "1 3 6 7 8 10", "F H I", 11),
+    (Level.hard, 56, "5 9 11 12 15 16 21", "E F", 8),
+  )
+  expect hint_after(level, u32(number), belts, parts)
+    == "One reading will settle it. Try:\n  read {sure}"
+}
+
 test "a hint costs points, unless it's word for word one that was given before" {
   var game = new_game()
   expect say(edit game, "score") == "Hints taken: 0. A proof now would score 130 at most."
