@@ -1,6 +1,7 @@
 import random
 import ./blueprint { Level }
 import ./layout { Watts }
+import ./model { could_be_plugged }
 import ./samples { sample_layout, sample_readings }
 
 fn sample_suspects(numbers: [Int]) -> List<Part> {
@@ -17,54 +18,6 @@ test sample_suspects {
 test "the argument is the tightest boundary that the readings allow" {
   expect argument(sample_layout(), sample_readings([])) == []
   expect argument(sample_layout(), sample_readings([1, 3, 7])) == [Group.of([1])]
-}
-
-// The model knows nothing of boundaries. It puts the plug in the part, and tries to find power for
-// the unread belts that makes every part balance, by moving one watt at a time.
-fn could_be_plugged(layout: Layout, readings: [Watts?], plug: Int) -> Bool {
-  var spare: List<Int> = layout.losses.map(loss => -Int(loss))
-  spare[plug] += layout.losses.sum()
-  for index, belt in layout.belts {
-    watts = readings[index] else continue
-    spare[belt.from] -= watts
-    spare[belt.to] += watts
-  }
-
-  var guesses: List<Int?> = readings.map(reading => if reading is none { some(0) } else { none })
-  while spare.find_where(watts => watts > 0) is some(source) {
-    var visited = Set<Int>()
-    if not move_watt(layout, source, edit spare, edit guesses, edit visited) { return false }
-    spare[source] -= 1
-  }
-
-  true
-}
-
-// Takes a watt to a part that's short, along unread belts, or by taking back an earlier guess.
-fn move_watt(
-  layout: Layout,
-  at: Int,
-  edit spare: List<Int>,
-  edit guesses: List<Int?>,
-  edit visited: Set<Int>,
-) -> Bool {
-  if spare[at] < 0 {
-    spare[at] += 1
-    return true
-  }
-
-  visited.add(at)
-  for index, belt in layout.belts {
-    guess = guesses[index] else continue
-    (next, change) = if belt.from == at { (belt.to, 1) } else { (belt.from, -1) }
-    if not belt.touches(at) or visited.has(next) or guess + change < 0 { continue }
-    if move_watt(layout, next, edit spare, edit guesses, edit visited) {
-      guesses[index] = guess + change
-      return true
-    }
-  }
-
-  false
 }
 
 test "a part stays a suspect exactly when its plug could explain the readings" (
