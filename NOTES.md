@@ -6,6 +6,9 @@
   would then tell whether D is the cheat, which breaks rule 6. The ticket doesn't name that rule, so it's
   kept: an honest part that the player's readings haven't cleared gets NOT PROVED, as the cheat would.
   To have WRONG there, rule 6 needs an exception for rehearsals.
+- Should a hint with two readings left get the same care as one with a single reading? It can spend both
+  where no luck could help: in normal case 61, after `read 1 7 9 10 14 15` and `boundary B C D G H`, it
+  says `read 4 5`. The owner asked that such hints stay as they are, so rule 12 leaves them out.
 
 ## Rules that must always hold
 1. Power balances exactly at every part except the plugged one.
@@ -24,6 +27,8 @@
 9. A case in a tour plays and scores just as it does alone.
 10. A rehearsal says PROVED exactly when the same accusation would be proved.
 11. A rehearsal never ends a case or a tour, and never changes my readings, boundaries, hints or score.
+12. With one reading left or none, a hint never spends my last reading where no luck could help, passes
+    over a sure last reading, or calls a case lost that I could still prove.
 
 ## Other rules
 
@@ -58,9 +63,15 @@
   its own figures, and not by what other boundaries have shown or how many readings are left.
 - An accusation that cites an unread belt, or has nothing after the part, is refused, and play goes on.
 - Hints cost no readings, and use only what the player knows, which includes that the case can be proved.
-- A hint follows the plan while all of it fits. After that it checks each suspect in turn if that fits,
-  by reading the suspect's own belts. Otherwise it gambles, but always leaves enough to check one.
-  A gamble isn't always the one with the best odds.
+- A hint first points out a boundary that would clear more, or says to accuse, or follows the plan if all
+  of it fits.
+- Otherwise, with two or more readings left, it checks each suspect in turn if that fits, by reading the
+  suspect's own belts. If not, it gambles, but always leaves enough to check one. That gamble may have
+  poor odds, or none.
+- With one reading left or none, it names the lowest belt whose every possible figure would prove the
+  case, or else the lowest where some would, whatever the odds, or else says that the case can't be proved.
+  A figure is possible if some machine on the map gives it and the readings taken, and reading all of
+  that machine's reachable belts would prove its case.
 - A part can be named by its letter or its name, in either case. In a boundary, letters can be run
   together, but a name comes first, so `cam` is the Cam. `boundary all` is the whole machine, but
   beside other words, `all` is the letters A and L.

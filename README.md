@@ -40,6 +40,10 @@ A rehearsal says PROVED if the accusation would be proved, WRONG if your reading
 that part, and otherwise NOT PROVED. It never gives the plug away, so NOT PROVED doesn't mean that you
 have the right part: accusing it could still be WRONG.
 
+With one reading left, a hint names a belt that's sure to settle the case if there is one, or else one
+that could with luck, or else says that the case can't be proved now. Only the last reading gets this
+care. With more left, a hint may miss a sure win, or gamble where no luck could help.
+
 ## Scores and the tour
 
 A proof earns 50 points, and 10 for each reading that you didn't spend. Each belt that you cite beyond

@@ -1,6 +1,7 @@
 // Suggests a next move, from the notebook alone.
 import ./detective { Lead, best_lead, is_fair }
 import ./evidence { argument, own_belts_convict }
+import ./forecast { Chance, best_chance }
 import ./group { Group }
 import ./layout { Layout, Part, Watts, max_belts }
 import ./ledger { Readings, agrees, could_be_caught, could_follow, is_overdrawn }
@@ -29,9 +30,27 @@ pub fn hint(notebook: Notebook) -> Text {
     else return "You have all that you need:\n  accuse {letters(suspects)} all"
 
   left = notebook.readings_left()
-  if lead.worst_case > left { return hint_when_short(notebook, lead) }
+  if lead.worst_case > left {
+    return if left <= 1 { hint_at_last(notebook) } else { hint_when_short(notebook, lead) }
+  }
+
   needed = lead.worst_case.with_noun("more reading", "more readings")
   "You can still prove it in {needed} at most. Try:\n{steps(lead.boundary, lead.belts)}"
+}
+
+// The detective's plan doesn't fit, and there's one reading left or none.
+fn hint_at_last(notebook: Notebook) -> Text {
+  chance: Chance = if notebook.readings_left() > 0 {
+    best_chance(notebook.layout, notebook.readings)
+  } else {
+    :hopeless
+  }
+
+  match chance {
+    :sure(index) => "One reading will settle it. Try:\n  read {index + 1}"
+    :lucky(index) => "Only luck can prove it now. Try:\n  read {index + 1}"
+    :hopeless => "This case can't be proved now."
+  }
 }
 
 // The detective's plan doesn't fit, and its first step may be worth nothing by itself. So that's

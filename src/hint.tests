@@ -3,6 +3,7 @@ import ./blueprint { Level }
 import ./detective
 import ./evidence
 import ./game { Game }
+import ./layout { Belt }
 import ./model { could_be_plugged, find_power }
 import ./mystery { Mystery }
 import ./session
@@ -69,6 +70,14 @@ test "when the plan doesn't fit, a hint's gamble leaves enough to check a suspec
   }
 
   expect gambles > 0
+}
+
+test "a hint sees no sure way if two readings can't check any suspect" {
+  // Each of the four parts has three belts.
+  belts = [(0, 1), (1, 2), (2, 3), (3, 0), (0, 2), (1, 3)].map(((from, to)) => Belt { from, to })
+  layout = Layout { columns: 2, losses: [1, 2, 3, 4], belts }
+  notebook = Notebook { layout, allowance: 2, readings: List.filled(belts.size, none) }
+  expect hint(notebook).starts_with("I see no sure way")
 }
 
 // Only about one such game in a thousand is hard to get right, so it takes many.

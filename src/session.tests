@@ -141,7 +141,10 @@ test "after any moves, a hint that promises a proof leads to one" (
     game.draw(boundary)
   }
 
-  if not say(edit game, "hint").contains("luck") { follow_hints_to_a_proof(edit game) }
+  given = say(edit game, "hint")
+  if not given.contains("luck") and given != "This case can't be proved now." {
+    follow_hints_to_a_proof(edit game)
+  }
 }
 
 test "a hint points out a boundary that's been paid for but not drawn" {
@@ -159,7 +162,7 @@ test "a hint admits it when readings have been wasted" {
   expect say(edit game, "hint").starts_with("My plan may take 5 readings, and you have 2.")
   _ = say(edit game, "r 3 15")
   _ = say(edit game, "b cdghk")
-  expect say(edit game, "hint").starts_with("I see no sure way")
+  expect say(edit game, "hint") == "This case can't be proved now."
 }
 
 test "a hint doesn't throw away a win that's still sure" {
@@ -183,9 +186,21 @@ test "a hint finds a last reading that's sure to win" {
     (Level.normal, 1496, "2 4 6 7 9 10 11", "B C D", 5),
     (Level.easy, 1354, "1 3 6 7 8 10", "F H I", 11),
     (Level.hard, 56, "5 9 11 12 15 16 21", "E F", 8),
+
+    // These could only fail if a caged belt carried exactly the plug's power, or more.
+    (Level.easy, 356, "4 5 8 9 10 11", "A B C", 3),
+    (Level.normal, 486, "3 5 6 9 12 14 15", "I J", 7),
   )
   expect hint_after(level, u32(number), belts, parts)
     == "One reading will settle it. Try:\n  read {sure}"
+}
+
+test "a hint says when the last reading needs luck, and when no luck could help" {
+  expect hint_after(:easy, 31, "2 3 5 8 9 10", "A B D E G")
+    == "Only luck can prove it now. Try:\n  read 7"
+  expect hint_after(:easy, 31, "2 3 5 7 8 9 10", "A B D E") == "This case can't be proved now."
+  expect hint_after(:hard, 28, "3 10 14 15 18 19 20 21", "A B E F")
+    == "This case can't be proved now."
 }
 
 test "a hint costs points, unless it's word for word one that was given before" {

@@ -44,3 +44,10 @@ grep -q '^Score: 10$' out
 } | "$PROGRAM" --level hard --case 594 > out
 test "$(grep '^Rehearsal' out)" = 'Rehearsal: PROVED.'
 test "$(grep -c 'had your rehearsal' out)" = 30000
+
+# This hint has to weigh every belt that's left on the largest map.
+{
+  printf 'read 3 10 14 15 18 19 20 21\nboundary a b e f\n'
+  yes hint | head -n 100
+} | "$PROGRAM" --level hard --case 28 > out
+test "$(grep -c "^This case can't be proved now" out)" = 100
