@@ -91,6 +91,9 @@ Apprentice, Inspector from 100, Chief Inspector from 170 or Debunker from 220.
   you may not have that many left.
 - When you're short of readings, a hint may check one suspect from a list. The cheat is always on that
   list, and the belts that are listed for it would convict it.
+- When a hint says that one reading will settle it, you can read that belt, and it proves the case. When
+  a hint says that the case can't be proved now, it isn't proved yet, and no reading that you have left
+  would prove it.
 
 **Proved, about scores:**
 - A proof's points are as given above, so it always scores more than an accusation that isn't proved.
@@ -130,8 +133,10 @@ Apprentice, Inspector from 100, Chief Inspector from 170 or Debunker from 220.
 - The figures that `score` gives for an open case.
 - That boundaries miss nothing: a part that isn't cleared really could hold the plug. This is
   compared with a model that searches for power on the unread belts.
-- Understanding what you type, choosing a hint or a boundary's advice, and choosing the boundaries that
-  the ending shows.
+- That a hint never passes over a sure last reading, only calls one lucky if it could win, and names the
+  lowest belt on a tie. This is compared with a model that goes through the machines that fit.
+- Understanding what you type, choosing any other hint or a boundary's advice, and choosing the boundaries
+  that the ending shows.
 - The wording and drawing of all that's printed, including that its figures, verdict and scores are
   the ones that were worked out.
 - That belts join neighbors and all carry power, that the allowance is too small to read every belt,

@@ -1,7 +1,7 @@
 // Suggests a next move, from the notebook alone.
 import ./detective { Lead, best_lead, is_fair }
-import ./evidence { argument, own_belts_convict }
-import ./forecast { Chance, best_chance }
+import ./evidence { argument, exposes, own_belts_convict }
+import ./forecast { Chance, always_wins, best_chance, never_wins }
 import ./group { Group }
 import ./layout { Layout, Part, Watts, max_belts }
 import ./ledger { Readings, agrees, could_be_caught, could_follow, is_overdrawn }
@@ -16,9 +16,34 @@ pub spec fn is_in_play(notebook: Notebook) -> Bool {
   }
 }
 
+// Whichever machine this is, the case isn't proved, and no reading that's left would prove it.
+pub spec fn is_lost(notebook: Notebook) -> Bool {
+  Notebook { layout, readings, .. } = notebook
+  (every machine: Machine {
+    if machine.layout == layout and is_fair(machine, readings) { not exposes(machine, readings) }
+  })
+    and notebook.readings_left() <= 1
+    and if notebook.readings_left() == 1 {
+      every index in 0..layout.belts.size { never_wins(layout, readings, index) }
+    }
+}
+
 // Each command that it suggests is on an indented line of its own.
 pub fn hint(notebook: Notebook) -> Text {
   proved require is_in_play(notebook)
+
+  // It never gives up on a case that could still be proved.
+  claim if result == "This case can't be proved now." { is_lost(notebook) }
+
+  // A last reading that it says will settle the case can be taken, and proves it.
+  claim if result.starts_with("One reading will settle it.") {
+    notebook.readings_left() == 1 and any index in 0..notebook.layout.belts.size {
+      result == "One reading will settle it. Try:\n  read {index + 1}"
+        and notebook.layout.can_reach(index)
+        and notebook.readings[index] is none
+        and always_wins(notebook.layout, notebook.readings, index)
+    }
+  }
 
   suspects = notebook.suspects()
   boundaries = argument(notebook.layout, notebook.readings)
@@ -57,6 +82,7 @@ fn hint_at_last(notebook: Notebook) -> Text {
 // only taken if it leaves enough readings to check some suspect.
 fn hint_when_short(notebook: Notebook, lead: Lead) -> Text {
   proved require is_in_play(notebook)
+  claim not result.starts_with("One reading will settle it.")
 
   left = notebook.readings_left()
   checks = spot_checks(notebook.layout, notebook.readings)

@@ -2,11 +2,14 @@
 part proofs/ledger
 
 import ./group { Group }
-import ./layout { Belt, Layout, Watts, max_watts }
+import ./layout { Belt, Layout, Watts, max_belts, max_parts, max_watts }
 import ./machine { Machine, output_on }
 
 // A reading for each belt, or none if it's unread.
 pub type Readings = [Watts?]
+
+// No boundary's total comes near this. It only shows that adding to one can't overflow.
+pub const max_total = (max_belts + max_parts) * max_watts
 
 // Where a boundary shows the plug to be.
 pub type Finding = inside | outside | undecided
@@ -86,6 +89,7 @@ pub fn unexplained(layout: Layout, readings: Readings, group: Group) -> Int {
     == lost_in(layout, group, layout.losses.size)
       + read_out_of(layout, readings, group, layout.belts.size)
 
+  claim -max_total <= result <= max_total
   claim never panics
 
   // Closed books balance exactly, or else show all of the plug's power.

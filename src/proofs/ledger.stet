@@ -164,3 +164,88 @@ proof fn unread_output_is_no_more(
     one_more_belt(machine, group, layout.losses.size, belts - 1)
   }
 }
+
+pub spec fn total_of(layout: Layout, readings: Readings, group: Group) -> Int {
+  lost_in(layout, group, layout.losses.size)
+    + read_out_of(layout, readings, group, layout.belts.size)
+}
+
+// No group is overdrawn by more than the plug supplies.
+pub proof fn total_is_limited(machine: Machine, readings: Readings, group: Group) {
+  spec layout = machine.layout
+
+  require agrees(machine, readings)
+
+  claim if is_overdrawn(layout, readings, group) {
+    total_of(layout, readings, group) <= layout.losses.sum()
+  }
+
+  if is_overdrawn(layout, readings, group) {
+    parts_balance(machine, group, layout.losses.size)
+    readings_understate(machine, readings, group, layout.belts.size)
+  }
+}
+
+// Each unread belt that enters the group is an unread one that leaves the source.
+pub spec fn is_fed_by(
+  layout: Layout,
+  source_readings: Readings,
+  source: Group,
+  readings: Readings,
+  group: Group,
+) -> Bool {
+  every index, belt in layout.belts {
+    if readings.get(index) is some(none) and enters(belt, group) {
+      source_readings.get(index) is some(none) and leaves(belt, source)
+    }
+  }
+}
+
+// An overdrawn group's unread belts carry away less than the plug supplies. So an honest group
+// whose unread power all comes by those belts seems to make less than that.
+pub proof fn unread_output_is_limited(
+  machine: Machine,
+  source_readings: Readings,
+  source: Group,
+  readings: Readings,
+  group: Group,
+) {
+  spec layout = machine.layout
+
+  require agrees(machine, source_readings), is_overdrawn(machine.layout, source_readings, source)
+  require agrees(machine, readings), not group.has(machine.plug)
+  require is_fed_by(machine.layout, source_readings, source, readings, group)
+
+  claim total_of(layout, readings, group) < layout.losses.sum()
+
+  parts_balance(machine, source, layout.losses.size)
+  parts_balance(machine, group, layout.losses.size)
+  unread_input_is_covered(machine, source_readings, source, readings, group, layout.belts.size)
+}
+
+proof fn unread_input_is_covered(
+  machine: Machine,
+  source_readings: Readings,
+  source: Group,
+  readings: Readings,
+  group: Group,
+  belts: Int,
+) {
+  spec layout = machine.layout
+
+  require agrees(machine, source_readings), is_overdrawn(machine.layout, source_readings, source)
+  require agrees(machine, readings),
+    is_fed_by(machine.layout, source_readings, source, readings, group)
+  require 0 <= belts <= machine.layout.belts.size
+
+  claim read_out_of(layout, readings, group, belts)
+      - group_output(machine, group, layout.losses.size, belts)
+    <= group_output(machine, source, layout.losses.size, belts)
+      - read_out_of(layout, source_readings, source, belts)
+
+  if belts > 0 {
+    unread_input_is_covered(machine, source_readings, source, readings, group, belts - 1)
+    one_more_belt(machine, source, layout.losses.size, belts - 1)
+    one_more_belt(machine, group, layout.losses.size, belts - 1)
+  }
+}

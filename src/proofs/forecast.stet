@@ -1,0 +1,228 @@
+// Why a forecast can be trusted. The figure that the meter really shows is always among the
+// possible ones, and it fits just the suspects that it would leave.
+part of forecast
+
+spec fn has_rival(theories: [Theory], theory: Theory, watts: Int) -> Bool {
+  any rival in theories { rival.suspect != theory.suspect and rival.fitting.has(watts) }
+}
+
+// The cheat's theory allows for the figure, and has a rival there unless the case is proved.
+spec fn foretells(theories: [Theory], machine: Machine, later: Readings, watts: Int) -> Bool {
+  any theory in theories {
+    theory.suspect == machine.plug
+      and theory.possible.has(watts)
+      and has_rival(theories, theory, watts) != exposes(machine, later)
+  }
+}
+
+// Every other belt that enters the group has been read, or is caged.
+spec fn is_metered(layout: Layout, readings: Readings, index: Int, group: Group) -> Bool {
+  every at, belt in layout.belts {
+    if enters(belt, group) {
+      at == index or belt.is_caged or readings.get(at) is some(some(_))
+    }
+  }
+}
+
+spec fn is_kept(books: Books, layout: Layout, readings: Readings, index: Int) -> Bool {
+  books.group.bits < group_count(layout.losses.size)
+    and is_metered(layout, readings, index, books.group)
+    and books.total == total_of(layout, readings, books.group)
+    and every belt: Belt {
+      books.cages_in.has(belt)
+        == (layout.belts.has(belt) and belt.is_caged and enters(belt, books.group))
+    }
+}
+
+spec fn lists_books(all_books: [Books], layout: Layout, readings: Readings, index: Int) -> Bool {
+  (every books in all_books { is_kept(books, layout, readings, index) }) and every group: Group {
+    if group.bits < group_count(layout.losses.size) and is_metered(layout, readings, index, group) {
+      any books in all_books { books.group == group }
+    }
+  }
+}
+
+spec fn Books.total_with(self, belt: Belt, watts: Int) -> Int {
+  @total + crossing(belt, @group, watts)
+}
+
+spec fn fits(layout: Layout, all_books: [Books], belt: Belt, plug: Part, watts: Int) -> Bool {
+  every books in all_books {
+    if books.cages_in.is_empty() {
+      books.total_with(belt, watts) <= if books.group.has(plug) { layout.losses.sum() } else { 0 }
+    }
+  }
+}
+
+spec fn is_possible(
+  layout: Layout,
+  all_books: [Books],
+  belt: Belt,
+  plug: Part,
+  watts: Int,
+) -> Bool {
+  fits(layout, all_books, belt, plug, watts)
+    and (every cage in layout.belts {
+      not (cage.is_caged and cage.to == plug and cage.from != plug)
+    })
+    and every books in all_books {
+      if not books.group.has(plug) and (every cage in books.cages_in { cage.from == plug }) {
+        books.total_with(belt, watts) < layout.losses.sum()
+      }
+    }
+}
+
+spec fn is_worked_out(
+  theory: Theory,
+  layout: Layout,
+  all_books: [Books],
+  belt: Belt,
+  watts: Int,
+) -> Bool {
+  theory.suspect < layout.losses.size
+    and theory.fitting.has(watts) == fits(layout, all_books, belt, theory.suspect, watts)
+    and if is_possible(layout, all_books, belt, theory.suspect, watts) {
+      theory.possible.has(watts)
+    }
+}
+
+proof fn reading_adds_its_figure(
+  machine: Machine,
+  readings: Readings,
+  index: Int,
+  later: Readings,
+  group: Group,
+  count: Int,
+) {
+  require is_next_reading(machine, readings, index, later), 0 <= count <= machine.layout.belts.size
+  claim read_out_of(machine.layout, later, group, count)
+    == read_out_of(machine.layout, readings, group, count)
+      + if index < count {
+        crossing(machine.layout.belts[index], group, machine.power[index])
+      } else {
+        0
+      }
+
+  if count > 0 {
+    reading_adds_its_figure(machine, readings, index, later, group, count - 1)
+  }
+}
+
+proof fn fits_unless_cleared(
+  machine: Machine,
+  readings: Readings,
+  index: Int,
+  later: Readings,
+  all_books: [Books],
+  part: Part,
+) {
+  spec layout = machine.layout
+
+  require is_next_reading(machine, readings, index, later)
+  require lists_books(all_books, machine.layout, readings, index)
+
+  claim fits(layout, all_books, layout.belts[index], part, machine.power[index])
+    == not is_cleared(layout, later, part)
+
+  prove every books in all_books {
+    total = books.total_with(layout.belts[index], machine.power[index])
+    is_overdrawn(layout, later, books.group) == (books.cages_in.is_empty() and total > 0)
+      and if books.cages_in.is_empty() { total <= layout.losses.sum() }
+  } by {
+    reading_adds_its_figure(machine, readings, index, later, books.group, layout.belts.size)
+    total_is_limited(machine, later, books.group)
+    prove books.cages_in.is_empty() or books.cages_in.has(books.cages_in[0])
+  }
+
+  prove every group: Group {
+    if is_overdrawn(layout, later, group) { is_metered(layout, readings, index, group) }
+  }
+}
+
+proof fn real_figure_is_possible(
+  machine: Machine,
+  readings: Readings,
+  index: Int,
+  later: Readings,
+  all_books: [Books],
+) {
+  spec layout = machine.layout
+
+  require is_next_reading(machine, readings, index, later)
+  require lists_books(all_books, machine.layout, readings, index)
+
+  claim is_possible(layout, all_books, layout.belts[index], machine.plug, machine.power[index])
+
+  plug_is_never_cleared(machine, later)
+  fits_unless_cleared(machine, readings, index, later, all_books, machine.plug)
+
+  // The cheat's reachable belts would convict it, which limits what a caged one can carry.
+  spec reachable =
+    machine.meter(range_list(0, layout.belts.size).filter(at => layout.can_reach(at)))
+  own_belts_convict(machine, reachable)
+  prove every books in all_books {
+    if not books.group.has(machine.plug)
+        and (every cage in books.cages_in { cage.from == machine.plug }) {
+      books.total_with(layout.belts[index], machine.power[index]) < layout.losses.sum()
+    }
+  } by {
+    reading_adds_its_figure(machine, readings, index, later, books.group, layout.belts.size)
+    unread_output_is_limited(
+      machine,
+      reachable,
+      Group {}.with_part(machine.plug),
+      later,
+      books.group,
+    )
+  }
+}
+
+proof fn theories_foretell(
+  machine: Machine,
+  readings: Readings,
+  index: Int,
+  later: Readings,
+  all_books: [Books],
+  theories: [Theory],
+) {
+  spec layout = machine.layout
+
+  require is_next_reading(machine, readings, index, later)
+  require lists_books(all_books, machine.layout, readings, index)
+  require every part in 0..machine.layout.losses.size {
+    is_cleared(machine.layout, readings, part) or any theory in theories { theory.suspect == part }
+  }
+
+  require every theory in theories {
+    is_worked_out(
+      theory,
+      machine.layout,
+      all_books,
+      machine.layout.belts[index],
+      machine.power[index],
+    )
+  }
+
+  spec watts = machine.power[index]
+  claim foretells(theories, machine, later, watts)
+
+  plug_is_never_cleared(machine, readings)
+  real_figure_is_possible(machine, readings, index, later, all_books)
+  prove every theory in theories {
+    theory.fitting.has(watts) == not is_cleared(layout, later, theory.suspect)
+  } by {
+    fits_unless_cleared(machine, readings, index, later, all_books, theory.suspect)
+  }
+
+  prove every part in 0..layout.losses.size {
+    is_cleared(layout, later, part) or any theory in theories { theory.suspect == part }
+  } by {
+    stays_cleared(machine, readings, later, part)
+  }
+
+  prove every theory in theories {
+    if theory.suspect == machine.plug {
+      has_rival(theories, theory, watts) != exposes(machine, later)
+    }
+  }
+}
