@@ -66,6 +66,13 @@ test "each case has its own rehearsal, which neither closes it nor enters the ta
   expect say(edit tour, "rehearse D all") == "Rehearsal: NOT PROVED."
 }
 
+test "a rehearsal doesn't seem to confirm an honest part" {
+  var tour = Tour.new(6)
+  expect say(edit tour, "rehearse A all")
+    == "Rehearsal: NOT PROVED. That doesn't mean that you have the right part."
+  expect tour.respond("accuse A all")?.ruling?.verdict == :wrong
+}
+
 test rank {
   0   => "Apprentice"
   95  => "Apprentice"
