@@ -142,6 +142,18 @@ pub fn respond(edit game: Game, line: Str) -> Reply? {
     }
   }
 
+  // A rehearsal never seems to confirm an honest part: it either says WRONG, or warns that it may
+  // be.
+  claim if command.parse(line, floor) returns some(:rehearse(part, citation)) {
+    if not had_rehearsed
+        and (old game).accuse(part, belts_cited(old game.notebook, citation)) returns ruling
+        and ruling.verdict == :wrong {
+      result is some(reply)
+        and (reply.text == "Rehearsal: WRONG."
+          or reply.text.ends_with("That doesn't mean that you have the right part."))
+    }
+  }
+
   // A rehearsal is used up just by one that cites readings that were taken, and is never given
   // back. It changes nothing else in the notebook.
   claim if command.parse(line, floor) returns some(:rehearse(_, citation)) {
