@@ -1,11 +1,6 @@
 # Notes
 
 ## Open questions about the spec
-- May a rehearsal give away where the plug is? The ticket asks for the verdict that the accusation would
-  get, but an accusation is WRONG just when its part is honest. With no readings at all, `rehearse D all`
-  would then tell whether D is the cheat, which breaks rule 6. The ticket doesn't name that rule, so it's
-  kept: an honest part that the player's readings haven't cleared gets NOT PROVED, as the cheat would.
-  To have WRONG there, rule 6 needs an exception for rehearsals.
 - Should a hint with two readings left get the same care as one with a single reading? It can spend both
   where no luck could help: in normal case 61, after `read 1 7 9 10 14 15` and `boundary B C D G H`, it
   says `read 4 5`. The owner asked that such hints stay as they are, so rule 12 leaves them out.
@@ -81,7 +76,8 @@
 
 ### Rehearsals
 - `rehearse` takes a part and citations as `accuse` does, has no short form, and prints only a verdict.
-  It's free, isn't a hint and never enters a tour's tally. Any accusation can follow it.
+  NOT PROVED always adds "That doesn't mean that you have the right part."
+- It's free, isn't a hint and never enters a tour's tally. Any accusation can follow it.
 - It says WRONG just when the readings taken, cited or not, clear the part, by any boundary, drawn or
   not. Anything else short of a proof is NOT PROVED, though accusing that part may still be WRONG. Only
   readings clear a part here too, even one that's driven by a caged belt.

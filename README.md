@@ -106,6 +106,7 @@ Apprentice, Inspector from 100, Chief Inspector from 170 or Debunker from 220.
 - You get one a case, and can cite just the readings that you took. One that's refused doesn't use it up.
 - It says PROVED exactly when the same accusation would be proved, and WRONG exactly when your readings
   clear that part. It never calls the cheat honest.
+- If the accusation would be WRONG, it either says so or warns that you may not have the right part.
 - It never ends a case or a tour, enters the tally, or changes your readings, boundaries or hints. Any
   accusation gets the same ruling and score after it as before.
 

@@ -234,7 +234,13 @@ fn accuse(game: Game, part: Part, citation: Citation) -> Reply {
 
 fn rehearse(edit game: Game, part: Part, citation: Citation) -> Text {
   verdict = game.rehearse(part, belts_cited(game.notebook, citation))
-  "Rehearsal: {ending.label(verdict)}."
+  caveat = if verdict is :not_proved {
+    " That doesn't mean that you have the right part."
+  } else {
+    ""
+  }
+
+  "Rehearsal: {ending.label(verdict)}.{caveat}"
 }
 
 fn belts_cited(notebook: Notebook, citation: Citation) -> List<Int> {

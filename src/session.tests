@@ -240,7 +240,7 @@ fn rehearsal_after(first_line: Str, accusation: Str) -> Text {
 
 test rehearsal_after {
   "r 4 6", "d all"   => "Rehearsal: PROVED."
-  "r 4 6", "d 4"     => "Rehearsal: NOT PROVED."
+  "r 4 6", "d 4"     => "Rehearsal: NOT PROVED. That doesn't mean that you have the right part."
   "r 4 6", "c all"   => "Rehearsal: WRONG."
 
   // A reading that isn't cited is no secret, so it still shows that a part is honest.
@@ -248,8 +248,8 @@ test rehearsal_after {
 
   // These readings leave just the Cam and the Drum, and a rehearsal mustn't tell them apart.
   "r 3 5 6", "a all" => "Rehearsal: WRONG."
-  "r 3 5 6", "c all" => "Rehearsal: NOT PROVED."
-  "r 3 5 6", "d all" => "Rehearsal: NOT PROVED."
+  "r 3 5 6", "c all" => "Rehearsal: NOT PROVED. That doesn't mean that you have the right part."
+  "r 3 5 6", "d all" => "Rehearsal: NOT PROVED. That doesn't mean that you have the right part."
 }
 
 test "a rehearsal leaves the rest of the game as it would have been" {

@@ -55,15 +55,20 @@ test "a case can't be skipped, even by an accusation that's refused" {
 test "each case has its own rehearsal, which neither closes it nor enters the tally" {
   var tour = Tour.new(6)
   _ = say(edit tour, "read 5 7 8")
-  (accusation, verdict) = each(("E all", "PROVED"), ("E 5", "NOT PROVED"), ("A all", "WRONG"))
-  expect say(edit tour, "rehearse {accusation}") == "Rehearsal: {verdict}."
+  (accusation, verdict) = each(
+    ("E all", "PROVED."),
+    ("E 5", "NOT PROVED. That doesn't mean that you have the right part."),
+    ("A all", "WRONG."),
+  )
+  expect say(edit tour, "rehearse {accusation}") == "Rehearsal: {verdict}"
   expect say(edit tour, "rehearse E all") == "You've had your rehearsal for this case."
   expect say(edit tour, "next") == "Accuse a part first."
   expect say(edit tour, "score").starts_with("Tour total: 0\n")
 
   _ = say(edit tour, "accuse E all")
   _ = say(edit tour, "next")
-  expect say(edit tour, "rehearse D all") == "Rehearsal: NOT PROVED."
+  expect say(edit tour, "rehearse D all")
+    == "Rehearsal: NOT PROVED. That doesn't mean that you have the right part."
 }
 
 test "a rehearsal doesn't seem to confirm an honest part" {

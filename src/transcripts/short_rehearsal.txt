@@ -41,7 +41,7 @@ Meter on belt 7, F to E: 25 W
 Meter on belt 8, E to H: 84 W
 Readings left: 2 of 7. Suspects: A B C D E F G H I
 
-Rehearsal: NOT PROVED.
+Rehearsal: NOT PROVED. That doesn't mean that you have the right part.
 
 You've had your rehearsal for this case.
 
