@@ -81,6 +81,19 @@ test "a boundary asks for no readings that could only take it further from being
   expect not say(edit game, "b h").contains(": read ")
 }
 
+test "a boundary asks for no reading once others show which side has the plug" {
+  var game = new_game()
+  _ = say(edit game, "read 4 6")
+  expect say(edit game, "boundary H").contains("but you could: read 10\n")
+  _ = say(edit game, "boundary D")
+
+  // The last of these has a cage going in and one coming out.
+  (parts, side) = each(("H", "outside"), ("D H", "inside"), ("A", "outside"), ("G K L", "outside"))
+  expect say(edit game, "boundary {parts}")
+    .contains("\nUndecided, but your other boundaries show that the plug is {side}.\n")
+  expect say(edit game, "notes").contains("\nBoundary around {parts}: undecided\n")
+}
+
 test "play goes on once the meter is spent" {
   var game = new_game()
   _ = say(edit game, "r 1 2 3 4 5 6 7 8")
