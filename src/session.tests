@@ -94,6 +94,39 @@ test "a boundary asks for no reading once others show which side has the plug" {
   expect say(edit game, "notes").contains("\nBoundary around {parts}: undecided\n")
 }
 
+test "an undecided sheet names a side exactly when the status line's suspects are all on it" (
+  level: Level,
+  number: u32,
+) {
+  set_time_limit(120s)
+  mystery = Mystery.new(level, number)
+  everyone = Group.whole(mystery.machine.layout.losses.size).parts()
+  var game = Game.new(mystery), rng = random.new(number)
+  for belt in mystery.solution {
+    game.read([belt])
+    for boundary in evidence.argument(game.notebook.layout, game.notebook.readings) {
+      if rng.chance(0.5) { game.draw(boundary) }
+    }
+
+    for _ in 0..10 {
+      parts = letters(Group.of(rng.sample(everyone, rng.between(1, everyone.size))))
+      reply = respond(edit game, "boundary {parts}") else panic("the line isn't blank")
+      lines = reply.text.lines()
+      [conclusion, status_line] = lines.last_items(2) else panic("a sheet has more lines")
+      if not conclusion.starts_with("Undecided") { continue }
+
+      listed = everyone.filter(part => status_line.words().has(letter(part)))
+      held = listed.count(part => parts.contains(letter(part)))
+      if held == 0 or held == listed.size {
+        side = if parts.contains(letter(mystery.machine.plug)) { "inside" } else { "outside" }
+        expect conclusion == "Undecided, but your other boundaries show that the plug is {side}."
+      } else {
+        expect not conclusion.contains("plug")
+      }
+    }
+  }
+}
+
 test "play goes on once the meter is spent" {
   var game = new_game()
   _ = say(edit game, "r 1 2 3 4 5 6 7 8")
