@@ -54,8 +54,10 @@
 - The map and the list of suspects only cross off what the player's own boundaries clear. The verdict
   tries every boundary, drawn or not.
 - A boundary is kept, and is written up again when a reading decides it.
-- An undecided boundary asks for readings only if some result of theirs would decide it. That goes by
-  its own figures, and not by what other boundaries have shown or how many readings are left.
+- An undecided boundary that holds none of the listed suspects, or all of them, says that other boundaries
+  show the plug to be outside, or inside, cage or no cage. `notes` still lists it as undecided.
+- Any other undecided boundary asks for readings only if some result of theirs would decide it. That goes
+  by its own figures, and not by what other boundaries have shown or how many readings are left.
 - An accusation that cites an unread belt, or has nothing after the part, is refused, and play goes on.
 - Hints cost no readings, and use only what the player knows, which includes that the case can be proved.
 - A hint first points out a boundary that would clear more, or says to accuse, or follows the plan if all

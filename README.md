@@ -36,6 +36,10 @@ The boundary comes out like this:
       out + lost - in            55 W
     55 W come from nowhere. The plug is inside.
 
+If a boundary is undecided, but holds none of the listed suspects or all of them, its sheet says which
+side has the plug, and asks for no reading. Other advice goes by that boundary's figures alone, so a
+reading that it suggests may tell you nothing new.
+
 A rehearsal says PROVED if the accusation would be proved, WRONG if your readings, cited or not, clear
 that part, and otherwise NOT PROVED. It never gives the plug away, so NOT PROVED doesn't mean that you
 have the right part: accusing it could still be WRONG.

@@ -212,19 +212,22 @@ fn report_readings(before: Notebook, after: Notebook, belts: [Int]) -> Text {
     reading_line(after, index) + if before.readings[index] is none { "" } else { " (already read)" }
   })
 
+  suspects = after.suspects()
   for boundary in after.boundaries {
     if after.finding(boundary) != before.finding(boundary) {
-      lines.push(write_up(after.layout, after.readings, boundary))
+      lines.push(write_up(after.layout, after.readings, boundary, suspects))
     }
   }
 
-  lines.push(status(after))
+  lines.push(status_with(after, suspects))
   lines.join("\n")
 }
 
 fn draw_boundary(edit game: Game, group: Group) -> Text {
   game.draw(group)
-  "{write_up(game.notebook.layout, game.notebook.readings, group)}\n{status(game.notebook)}"
+  notebook = game.notebook
+  suspects = notebook.suspects()
+  "{write_up(notebook.layout, notebook.readings, group, suspects)}\n{status_with(notebook, suspects)}"
 }
 
 fn accuse(game: Game, part: Part, citation: Citation) -> Reply {
@@ -273,9 +276,11 @@ fn reading_line(notebook: Notebook, index: Int) -> Text {
   "Meter on {belt_label(notebook.layout, index)}: {watts} W"
 }
 
-fn status(notebook: Notebook) -> Text {
+fn status(notebook: Notebook) -> Text { status_with(notebook, notebook.suspects()) }
+
+// Finding the suspects totals every boundary, so a reply that has them already passes them in.
+fn status_with(notebook: Notebook, suspects: Group) -> Text {
   left = "Readings left: {notebook.readings_left()} of {notebook.allowance}."
-  suspects = notebook.suspects()
   if suspects.size() == 1 { return "{left} Only {letters(suspects)} is left to accuse." }
   "{left} Suspects: {letters(suspects)}"
 }

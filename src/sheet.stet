@@ -21,7 +21,8 @@ pub fn belt_label(layout: Layout, index: Int) -> Text {
   "belt {index + 1}, {letter(belt.from)} to {letter(belt.to)}"
 }
 
-pub fn write_up(layout: Layout, readings: Readings, group: Group) -> Text {
+// `suspects` are the parts that no boundary has cleared.
+pub fn write_up(layout: Layout, readings: Readings, group: Group, suspects: Group) -> Text {
   require readings.size == layout.belts.size
 
   var lines: List<Text> = ["Boundary around {letters(group)}"]
@@ -44,6 +45,10 @@ pub fn write_up(layout: Layout, readings: Readings, group: Group) -> Text {
     :inside => "At least {total} W come from nowhere, whatever else goes out. The plug is inside."
     :outside if unread.is_empty() => "The books balance. The plug is outside."
     :outside => "At most {total} W come from nowhere, but the plug supplies {layout.losses.sum()} W. It's outside."
+    :undecided if not group.overlaps(suspects) =>
+      "Undecided, but your other boundaries show that the plug is outside."
+    :undecided if group.contains(suspects) =>
+      "Undecided, but your other boundaries show that the plug is inside."
     :undecided if could_be_decided(layout, readings, group) => what_is_missing(layout, unread)
     :undecided => "Undecided, and caged belts will keep it so. Try another boundary."
   })

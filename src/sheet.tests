@@ -6,7 +6,7 @@ import ./machine { Machine }
 import ./samples { sample_layout, sample_readings }
 
 fn sample_sheet(parts: [Part], belts: [Int]) -> Text {
-  write_up(sample_layout(), sample_readings(belts), Group.of(parts))
+  write_up(sample_layout(), sample_readings(belts), Group.of(parts), Group.whole(6))
 }
 
 test "a closed boundary lists its belts and balances" {
@@ -34,7 +34,8 @@ test "an open boundary says which belts are missing" {
 
 test "a boundary that only a cage keeps open says so" {
   // This is the sample with 20 W more going round A, B, E and D.
-  sheet = write_up(sample_layout(), [29, none, 16, none, none, none, none], Group.of([1]))
+  sheet =
+    write_up(sample_layout(), [29, none, 16, none, none, none, none], Group.of([1]), Group.whole(6))
   expect sheet.ends_with("Undecided, and caged belts will keep it so. Try another boundary.")
 }
 
@@ -84,7 +85,8 @@ test "an undecided boundary asks for readings exactly when they could decide it"
       crosses(belt, group) and not belt.is_caged and not taken.has(index)
     })
 
-    (_, asked_for) = write_up(layout, readings, group).cut_text(": read ")
+    sheet = write_up(layout, readings, group, Group.whole(layout.losses.size))
+    (_, asked_for) = sheet.cut_text(": read ")
     if could_decide(layout, readings, group, untried) {
       expect asked_for == numbers(untried)
     } else {
