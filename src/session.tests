@@ -127,6 +127,15 @@ test "an undecided sheet names a side exactly when the status line's suspects ar
   }
 }
 
+test "a boundary doesn't take \"and\" for parts" {
+  var game = Game.new(Mystery.new(:hard, 3))
+  expect say(edit game, "boundary A and B").lines()[0] == "Boundary around A B"
+  expect say(edit game, "b Axle, Bellows, AND Cam").lines()[0] == "Boundary around A B C"
+  expect say(edit game, "boundary and") == "Write it like this: boundary PART..."
+  expect say(edit game, "boundary adn").lines()[0] == "Boundary around A D N"
+  expect say(edit game, "boundary band of").lines()[0] == "Boundary around A B D F N O"
+}
+
 test "play goes on once the meter is spent" {
   var game = new_game()
   _ = say(edit game, "r 1 2 3 4 5 6 7 8")
