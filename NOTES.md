@@ -72,6 +72,7 @@
 - A part can be named by its letter or its name, in either case. In a boundary, letters can be run
   together, but a name comes first, so `cam` is the Cam. `boundary all` is the whole machine, but
   beside other words, `all` is the letters A and L.
+- `boundary`, and no other command, skips the word `and`, in either case, as if it hadn't been typed.
 - Any accusation reveals the plug and every belt's power. `quit` and the end of input reveal nothing.
 - The exit code is 0 whatever the verdict, 1 if input can't be read and 2 for a wrong option. It's
   101 if output couldn't be written, which is reported only at the end, and 141 for a closed pipe.

@@ -22,6 +22,9 @@ its posted loss. Meter a few belts, total the power around groups of parts, and 
 | `next` | go on to a tour's next case, after an accusation |
 | `hint`, `help`, `quit` | |
 
+`boundary` skips the word `and`, so `boundary A and B` draws A B. But letters can be run together, so
+beware that a word like `of` counts as letters: on hard, it adds O and F.
+
 You get one accusation a case, and it's proved only if the readings that you cite clear every other part.
 This spoils case 7, with a lucky guess:
 

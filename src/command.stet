@@ -40,7 +40,9 @@ pub fn parse(line: Str, layout: Layout) -> Command? {
   first = try words.first()
   verb = Verb.all.first_where(known => known.name == first or known.short == first)
     else fail Mistake.unknown_command
-  operands = words[1..]
+
+  // A boundary would take "and" for the letters A, N and D.
+  operands = words[1..].filter(word => verb is not :boundary or word != "and")
   match (verb, operands) {
     (:read, [_, ..]) => :read(parse_belts(operands, layout))
     (:boundary, ["all"]) => :boundary(Group.whole(layout.losses.size))

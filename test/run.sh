@@ -10,8 +10,10 @@ set -e
   yes ' 4 6' | head -n 500000 | tr -d '\n'
   printf '\nboundary '
   yes d | head -n 1000000 | tr -d '\n'
+  yes ' and d' | head -n 500000 | tr -d '\n'
   printf '\naccuse d all\n'
 } | "$PROGRAM" --case 7 > out
+grep -q 'Only D is left' out
 grep -q '^PROVED' out
 grep -q 'You used 2 of your 8 readings' out
 
