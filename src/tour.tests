@@ -43,6 +43,13 @@ test "score, help and quit still work between cases" {
   expect tour.closing() == "Case 6, easy: PROVED, 70\nTour total: 70\nRank: Apprentice"
 }
 
+test "quitting doesn't say that stopped wheels keep turning" {
+  var tour = Tour.new(6)
+  _ = say(edit tour, "read 5 7 8")
+  expect say(edit tour, "accuse E all").contains("The wheels slow, and stop.")
+  expect tour.respond("quit")?.text == "You pack up your meter."
+}
+
 test "a case can't be skipped, even by an accusation that's refused" {
   var tour = Tour.new(6)
   expect say(edit tour, "accuse E 5").ends_with("Nobody was accused.")
