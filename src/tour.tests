@@ -116,6 +116,12 @@ fn printed_score(text: Str) -> Int {
   score.cut(',').0.to_int() else panic("it's a number")
 }
 
+// A player who left now would only hear of the wheels if the case had no verdict yet.
+fn expect_farewell(take tour: Tour, verdict: Str) {
+  wheels = if verdict == "" { " The wheels keep turning." } else { "" }
+  expect tour.respond("quit") == Reply { text: "You pack up your meter.{wheels}", ends_game: true }
+}
+
 test "a tour is three cases as they'd go alone, and its total is their printed scores" (
   first_number: u32,
   easy: Moves,
@@ -132,6 +138,7 @@ test "a tour is three cases as they'd go alone, and its total is their printed s
     expect opening == "{heading}\n\n{session.opening(alone.notebook)}"
 
     for move in moves + [Move.accuse_cheat] {
+      expect_farewell(tour, verdict)
       line = line_for(move, mystery)
       if verdict != "" {
         if move is :next { break }
@@ -161,6 +168,7 @@ test "a tour is three cases as they'd go alone, and its total is their printed s
     }
 
     expect say(edit tour, "score") == "{tally}Tour total: {total}"
+    expect_farewell(tour, verdict)
     opening = say(edit tour, "next")
   }
 }
