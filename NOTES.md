@@ -103,6 +103,7 @@
   0. `--tour` with any `--level` is a wrong option.
 - After the first or second accusation the case is closed, and only `next`, `score`, `help` and `quit`
   work. A line of nothing but spaces and commas is blank, there as in play.
+- On a closed case, whatever its verdict, `quit` says only "You pack up your meter." before the tally.
 - `next` is refused before the accusation. It's only a command in a tour, and only on a line by itself,
   and `help` only mentions it in a tour.
 - The tally has a line for each case that reached an accusation, and then the total. In a tour, `score`

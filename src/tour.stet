@@ -109,6 +109,7 @@ pub fn Tour.respond(edit self, line: Str) -> Reply? {
     :score if @is_closed() => Reply { text: @tally() }
     :score => Reply { text: "{@tally()}\n{score.prospects(@game.notebook)}" }
     :help => Reply { text: "{session.help()}\n\n{about_tour}" }
+    :quit if @is_closed() => Reply { text: "You pack up your meter.", ends_game: true }
     :quit => session.farewell()
     :read(_) | :boundary(_) | :accuse(_, _) | :rehearse(_, _) | :map | :notes | :hint => @play(line)
   }
