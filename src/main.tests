@@ -126,6 +126,14 @@ table Sitting        | options: Str               | input: Str {
   refused_rehearsals | "--level normal --case 7"  | "read 4 6\nrehearse\nrehearse D\nrehearse z 4\nrehearse D 99\nrehearse D 4 5\nrehearse d 6 4 4\nrehearse D 5\nrehearse D all\nquit\n"
   wrong_rehearsal    | "--level normal --case 7"  | "read 5 6 7 13\nrehearse F all\nread 4\naccuse D 4 6\n"
   rehearsed_tour     | "--tour --case 6"          | "read 5 7 8\nrehearse A all\nscore\nnext\naccuse E all\nrehearse E all\nnext\nread 4 6\nrehearse D 4 6\nscore\nquit\n"
+  sure_hint          | "--case 1496"              | "read 2 4 6 7 9 10 11\nboundary B C D\nhint\nhint\nread 5\naccuse D 5 6\n"
+  easy_sure_hint     | "--level easy --case 1354" | "read 1 3 6 7 8 10\nboundary F H I\nhint\nquit\n"
+  hard_sure_hint     | "--level hard --case 56"   | "read 5 9 11 12 15 16 21\nboundary E F\nhint\nread 8\naccuse F all\n"
+  lucky_hint         | "--level easy --case 31"   | "read 2 3 5 8 9 10\nboundary A B D E G\nhint\nread 7\nboundary G\nboundary A B D E\nhint\nscore\n"
+  lost_hint          | "--level hard --case 28"   | "read 3 10 14 15 18 19 20 21\nboundary A B E F\nhint\nquit\n"
+  known_sides        | "--case 7"                 | "read 4 6\nboundary H\nboundary D\nboundary H\nboundary D H\nboundary A B C E F G H I J K L\nnotes\nrehearse D 4\naccuse D all\n"
+  joined_parts       | "--level hard --case 3"    | "boundary A and B\nb Axle, Bellows, AND Cam\nboundary and\nboundary adn\n"
+  closed_quit        | "--tour --case 6"          | "rehearse A all\nboundary A and B\nread 5 7 8\naccuse E all\nquit\n"
 }
 
 const transcripts = embed "transcripts/"
