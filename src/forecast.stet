@@ -87,12 +87,6 @@ pub fn best_chance(layout: Layout, readings: Readings) -> Chance {
 
   var best = Chance.hopeless
   for index, belt in layout.belts {
-    invariant match best {
-      :sure(_) => false
-      :lucky(at) => layout.can_reach(at) and readings[at] is none
-      :hopeless => every done in 0..index { never_wins(layout, readings, done) }
-    }
-
     if belt.is_caged or readings[index] is not none { continue }
     chance = weigh(index, theories_for(layout, readings, index))
     if chance is :sure(_) { return chance }

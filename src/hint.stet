@@ -82,6 +82,8 @@ fn hint_at_last(notebook: Notebook) -> Text {
 // only taken if it leaves enough readings to check some suspect.
 fn hint_when_short(notebook: Notebook, lead: Lead) -> Text {
   proved require is_in_play(notebook)
+
+  // None of these can be taken for the hint that promises a win from the last reading.
   claim not result.starts_with("One reading will settle it.")
 
   left = notebook.readings_left()

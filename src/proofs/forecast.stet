@@ -133,10 +133,6 @@ proof fn fits_unless_cleared(
     total_is_limited(machine, later, books.group)
     prove books.cages_in.is_empty() or books.cages_in.has(books.cages_in[0])
   }
-
-  prove every group: Group {
-    if is_overdrawn(layout, later, group) { is_metered(layout, readings, index, group) }
-  }
 }
 
 proof fn real_figure_is_possible(
@@ -206,7 +202,6 @@ proof fn theories_foretell(
   spec watts = machine.power[index]
   claim foretells(theories, machine, later, watts)
 
-  plug_is_never_cleared(machine, readings)
   real_figure_is_possible(machine, readings, index, later, all_books)
   prove every theory in theories {
     theory.fitting.has(watts) == not is_cleared(layout, later, theory.suspect)
@@ -218,11 +213,5 @@ proof fn theories_foretell(
     is_cleared(layout, later, part) or any theory in theories { theory.suspect == part }
   } by {
     stays_cleared(machine, readings, later, part)
-  }
-
-  prove every theory in theories {
-    if theory.suspect == machine.plug {
-      has_rival(theories, theory, watts) != exposes(machine, later)
-    }
   }
 }

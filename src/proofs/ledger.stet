@@ -219,7 +219,6 @@ pub proof fn unread_output_is_limited(
   claim total_of(layout, readings, group) < layout.losses.sum()
 
   parts_balance(machine, source, layout.losses.size)
-  parts_balance(machine, group, layout.losses.size)
   unread_input_is_covered(machine, source_readings, source, readings, group, layout.belts.size)
 }
 
