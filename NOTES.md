@@ -66,12 +66,12 @@
   suspect's own belts. If not, it gambles, but always leaves enough to check one. That gamble may have
   poor odds, or none.
 - With one reading left or none, it names the lowest belt whose every possible figure would prove the
-  case, or else the lowest where some would, whatever the odds, or else says that the case can't be proved.
-  A figure is possible if some machine on the map gives it and the readings taken, and reading all of
-  that machine's reachable belts would prove its case.
+  case, or else the lowest where some would, whatever the odds, or else says that the case can't be
+  proved. A figure is possible if some machine on the map gives it and the readings taken, and reading
+  all of that machine's reachable belts would prove its case.
 - A part can be named by its letter or its name, in either case. In a boundary, letters can be run
   together, but a name comes first, so `cam` is the Cam. `boundary all` is the whole machine, but
-  beside other words, `all` is the letters A and L.
+  beside other parts, `all` is the letters A and L.
 - `boundary`, and no other command, skips the word `and`, in either case, as if it hadn't been typed.
 - Any accusation reveals the plug and every belt's power. `quit` and the end of input reveal nothing.
 - The exit code is 0 whatever the verdict, 1 if input can't be read and 2 for a wrong option. It's

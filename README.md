@@ -47,9 +47,10 @@ A rehearsal says PROVED if the accusation would be proved, WRONG if your reading
 that part, and otherwise NOT PROVED. It never gives the plug away, so NOT PROVED doesn't mean that you
 have the right part: accusing it could still be WRONG.
 
-With one reading left, a hint names a belt that's sure to settle the case if there is one, or else one
-that could with luck, or else says that the case can't be proved now. Only the last reading gets this
-care. With more left, a hint may miss a sure win, or gamble where no luck could help.
+Once you've totaled all that your readings show, a hint for your last reading names a belt that's sure
+to settle the case if there is one, or else one that could with luck, or else says that the case can't
+be proved now. Only the last reading gets this care. With two or more left, a hint may miss a sure win,
+or spend them where no luck could help.
 
 ## Scores and the tour
 
