@@ -134,6 +134,14 @@ table Sitting        | options: Str               | input: Str {
   known_sides        | "--case 7"                 | "read 4 6\nboundary H\nboundary D\nboundary H\nboundary D H\nboundary A B C E F G H I J K L\nnotes\nrehearse D 4\naccuse D all\n"
   joined_parts       | "--level hard --case 3"    | "boundary A and B\nb Axle, Bellows, AND Cam\nboundary and\nboundary adn\n"
   closed_quit        | "--tour --case 6"          | "rehearse A all\nboundary A and B\nread 5 7 8\naccuse E all\nquit\n"
+  spent_meter        | "--case 7"                 | "read 4 4\nread 4\nread 1 2 3 5 6 7 8 10\nread 1 2 3 5 6 7 8\nread 10\nread 6\nquit now\nquit\n"
+  short_commands     | "--case 7"                 | "b c\nb ab\nr 3,4,5\nm\nn\n"
+  next_alone         | "--level easy --case 6"    | "help\n ,\nNext\nnext case\n"
+  next_in_tour       | "--tour --case 6"          | "?\nnext case\n Next,\nread 5 7 8\naccuse E all\n,\nnext case\nscore now\nquit now\nn\nhelp\n NEXT, \nquit\n"
+  caged_boundaries   | "--case 7"                 | "b gkl\nread 7\nb f\nread 15\nb l\nb all\n"
+  checking_hint      | "--case 21"                | "read 2 5 7 11 12 14\nboundary A B C G\nhint\nboundary A\nread 1\nhint\n"
+  gambling_hint      | "--case 61"                | "read 1 7 9 10 14 15\nboundary B C D G H\nhint\nscore\n"
+  unfinished_tour    | "--tour --case 6"          | "read 4 5 6 7 8\naccuse E 5 7 8\nnext\nread 4 5 6\naccuse D 4 6\n"
 }
 
 const transcripts = embed "transcripts/"
