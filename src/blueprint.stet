@@ -19,9 +19,9 @@ pub table Level | columns: Size | rows: Size | belts: Size | cages: Size | spare
 // The machine could run from a plug in any part, its cages are apart, and some part is clear of
 // them.
 pub spec fn is_playable(layout: Layout) -> Bool {
-  is_connected(layout.belts, layout.losses.size)
+  is_connected(layout.belts, layout.part_count())
     and has_lone_cages(layout.belts)
-    and any part in 0..layout.losses.size { is_uncaged(layout.belts, part) }
+    and any part in 0..layout.part_count() { is_uncaged(layout.belts, part) }
 }
 
 pub fn design(level: Level, edit rng: Rng) -> Layout {

@@ -1,7 +1,7 @@
 test "belts join neighbors, once each, and power can get everywhere" (level: Level, seed: u32) {
   var rng = random.new(seed)
   layout = design(level, edit rng)
-  expect layout.losses.size == level.columns * level.rows
+  expect layout.part_count() == level.columns * level.rows
   for belt in layout.belts {
     rows_apart = (belt.from / level.columns - belt.to / level.columns).abs()
     columns_apart = (belt.from % level.columns - belt.to % level.columns).abs()
@@ -9,7 +9,7 @@ test "belts join neighbors, once each, and power can get everywhere" (level: Lev
     expect layout.belts.count(other => other.touches(belt.from) and other.touches(belt.to)) == 1
   }
 
-  for start in 0..layout.losses.size {
+  for start in 0..layout.part_count() {
     var reached = Set<Part>()
     reached.add(start)
     for _ in layout.losses {
@@ -18,7 +18,7 @@ test "belts join neighbors, once each, and power can get everywhere" (level: Lev
       }
     }
 
-    expect reached.size == layout.losses.size
+    expect reached.size == layout.part_count()
   }
 }
 

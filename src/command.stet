@@ -45,7 +45,7 @@ pub fn parse(line: Str, layout: Layout) -> Command? {
   operands = words[1..].filter(word => verb is not :boundary or word != "and")
   match (verb, operands) {
     (:read, [_, ..]) => :read(parse_belts(operands, layout))
-    (:boundary, ["all"]) => :boundary(Group.whole(layout.losses.size))
+    (:boundary, ["all"]) => :boundary(layout.whole())
     (:boundary, [_, ..]) =>
       :boundary(Group.of(operands.flat_map(word => parse_parts(word, layout))))
     (:accuse, [part, _, ..]) =>
@@ -88,7 +88,7 @@ fn parse_belts(words: [Str], layout: Layout) -> List<Int> {
 }
 
 fn find_part(word: Str, layout: Layout) -> Part? {
-  Group.whole(layout.losses.size).parts().first_where(part => {
+  layout.parts().first_where(part => {
     word.equals_no_case_ascii(letter(part)) or word.equals_no_case_ascii(name(part))
   })
 }

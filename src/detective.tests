@@ -30,7 +30,7 @@ test "wherever the plug is, the leads prove it within the worst case" (level: Le
   var rng = random.new(seed)
   layout = blueprint.design(level, edit rng)
   head_start = rng.choice([0.0, 0.0, 0.2, 0.4]) else panic("there are choices")
-  for plug in 0..layout.losses.size {
+  for plug in 0..layout.part_count() {
     machine = Machine.start(layout, plug, edit rng)
     var reachable = List<Watts?>(), readings = List<Watts?>()
     for index, belt in layout.belts {

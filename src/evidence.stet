@@ -13,7 +13,7 @@ import ./machine { Machine }
 // Some boundary that leaves the part out is known to hold the plug.
 pub spec fn is_cleared(layout: Layout, readings: Readings, part: Int) -> Bool {
   any group: Group {
-    group.bits < group_count(layout.losses.size)
+    group.bits < group_count(layout.part_count())
       and is_overdrawn(layout, readings, group)
       and not group.has(part)
   }
@@ -21,7 +21,7 @@ pub spec fn is_cleared(layout: Layout, readings: Readings, part: Int) -> Bool {
 
 // The readings clear every part but the plugged one.
 pub spec fn exposes(machine: Machine, readings: Readings) -> Bool {
-  every part in 0..machine.layout.losses.size {
+  every part in 0..machine.layout.part_count() {
     part == machine.plug or is_cleared(machine.layout, readings, part)
   }
 }
@@ -44,11 +44,11 @@ fn groups_holding_plug(layout: Layout, readings: Readings) -> List<Group> {
   require readings.size == layout.belts.size
   claim every group: Group {
     result.has(group)
-      == (group.bits < group_count(layout.losses.size) and is_overdrawn(layout, readings, group))
+      == (group.bits < group_count(layout.part_count()) and is_overdrawn(layout, readings, group))
   }
 
   var groups = List<Group>()
-  for bits in 0..group_count(layout.losses.size) {
+  for bits in 0..group_count(layout.part_count()) {
     invariant every group: Group {
       groups.has(group) == (group.bits < bits and is_overdrawn(layout, readings, group))
     }
@@ -64,7 +64,7 @@ fn groups_holding_plug(layout: Layout, readings: Readings) -> List<Group> {
 pub fn suspects(layout: Layout, readings: Readings) -> List<Part> {
   require readings.size == layout.belts.size
   claim every part: Part {
-    result.has(part) == (part < layout.losses.size and not is_cleared(layout, readings, part))
+    result.has(part) == (part < layout.part_count() and not is_cleared(layout, readings, part))
   }
 
   claim never panics
@@ -77,14 +77,15 @@ pub fn suspects(layout: Layout, readings: Readings) -> List<Part> {
   }
 
   groups = groups_holding_plug(layout, readings)
-  Group.whole(layout.losses.size).parts().filter(part => groups.all(group => group.has(part)))
+  layout.parts().filter(part => groups.all(group => group.has(part)))
 }
 
 // Whether the readings clear every part but the accused.
 pub fn convicts(layout: Layout, readings: Readings, accused: Part) -> Bool {
   require readings.size == layout.belts.size
-  claim result
-    == every part in 0..layout.losses.size { part == accused or is_cleared(layout, readings, part) }
+  claim result == every part in 0..layout.part_count() {
+    part == accused or is_cleared(layout, readings, part)
+  }
 
   // An honest part is never convicted.
   claim every machine: Machine {
@@ -98,7 +99,7 @@ pub fn convicts(layout: Layout, readings: Readings, accused: Part) -> Bool {
 pub fn argument(layout: Layout, readings: Readings) -> List<Group> {
   require readings.size == layout.belts.size
 
-  var chosen = List<Group>(), uncleared = Group.whole(layout.losses.size)
+  var chosen = List<Group>(), uncleared = layout.whole()
   for group in groups_holding_plug(layout, readings).sorted_by(each_group => each_group.size()) {
     newly_cleared = uncleared.without(group)
     if newly_cleared.size() == 0 { continue }
@@ -130,7 +131,7 @@ pub fn only(readings: Readings, belts: [Int]) -> List<Watts?> {
 
 // The readings of these belts alone clear every part but the accused.
 pub spec fn is_enough(layout: Layout, readings: Readings, belts: [Int], accused: Int) -> Bool {
-  every part in 0..layout.losses.size {
+  every part in 0..layout.part_count() {
     part == accused or is_cleared(layout, only(readings, belts), part)
   }
 }
@@ -162,7 +163,7 @@ pub fn fewest_to_convict(layout: Layout, readings: Readings, accused: Part) -> L
   } by {
     prove every group: Group {
       if is_overdrawn(layout, only(readings, belts), group) {
-        groups.has(group) or group.bits >= group_count(layout.losses.size)
+        groups.has(group) or group.bits >= group_count(layout.part_count())
       }
     }
   }
@@ -176,7 +177,7 @@ pub fn fewest_to_convict(layout: Layout, readings: Readings, accused: Part) -> L
 fn convicts_by(groups: [Group], layout: Layout, readings: Readings, accused: Part) -> Bool {
   require readings.size == layout.belts.size
 
-  claim result == every part in 0..layout.losses.size {
+  claim result == every part in 0..layout.part_count() {
     part == accused or any group in groups {
       is_overdrawn(layout, readings, group) and not group.has(part)
     }
@@ -186,9 +187,7 @@ fn convicts_by(groups: [Group], layout: Layout, readings: Readings, accused: Par
   claim terminates
 
   holding = groups.filter(group => holds_plug(layout, readings, group))
-  Group.whole(layout.losses.size)
-    .parts()
-    .all(part => part == accused or holding.any(group => not group.has(part)))
+  layout.parts().all(part => part == accused or holding.any(group => not group.has(part)))
 }
 
 // Every way to choose among the belts that were read. An allowance of 10 gives 1,024.

@@ -26,14 +26,14 @@ test "a part stays a suspect exactly when its plug could explain the readings" (
 ) {
   var rng = random.new(seed)
   layout = blueprint.design(level, edit rng)
-  machine = Machine.start(layout, rng.below(layout.losses.size), edit rng)
+  machine = Machine.start(layout, rng.below(layout.part_count()), edit rng)
   share_read = rng.float()
   var readings = List<Watts?>()
   for watts in machine.power {
     readings.push(if rng.chance(share_read) { watts } else { none })
   }
 
-  everyone = Group.whole(layout.losses.size).parts()
+  everyone = layout.parts()
   possible = everyone.filter(part => could_be_plugged(layout, readings, part))
   expect suspects(layout, readings) == possible
 
@@ -68,8 +68,7 @@ test sample_fewest {
 fn first_proof(machine: Machine, chosen: [Int], rest: [Int], count: Int) -> List<Int>? {
   if count == 0 {
     readings = machine.meter(chosen)
-    is_proof = Group.whole(machine.layout.losses.size)
-      .parts()
+    is_proof = machine.layout.parts()
       .all(part => part == machine.plug or not could_be_plugged(machine.layout, readings, part))
     return if is_proof { copy chosen } else { none }
   }
@@ -90,7 +89,7 @@ test "the fewest readings that convict are the first that the model finds" (
   set_time_limit(120s)
   var rng = random.new(seed)
   layout = blueprint.design(level, edit rng)
-  machine = Machine.start(layout, rng.below(layout.losses.size), edit rng)
+  machine = Machine.start(layout, rng.below(layout.part_count()), edit rng)
 
   // Most of the cheat's own belts are read, or there would seldom be a proof.
   var taken = List<Int>()

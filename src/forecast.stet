@@ -164,7 +164,7 @@ fn books_after(layout: Layout, readings: Readings, index: Int) -> List<Books> {
   unread =
     layout.belts_where((at, belt) => at != index and readings[at] is none and not belt.is_caged)
   var all_books = List<Books>()
-  for bits in 0..group_count(layout.losses.size) {
+  for bits in 0..group_count(layout.part_count()) {
     invariant every books in all_books { is_kept(books, layout, readings, index) }
     invariant every done: Group {
       if done.bits < bits and is_metered(layout, readings, index, done) {

@@ -142,7 +142,7 @@ pub fn Game.accuse(self, accused: Part, cited: [Int]) -> Ruling {
 
   // It's proved exactly when they clear every other part.
   claim if succeeds {
-    (result.verdict == :proved) == every part in 0..@notebook.layout.losses.size {
+    (result.verdict == :proved) == every part in 0..@notebook.layout.part_count() {
       part == accused or is_cleared(@notebook.layout, result.evidence, part)
     }
   }
@@ -220,7 +220,7 @@ pub fn Game.rehearse(edit self, accused: Part, cited: [Int]) -> Verdict {
 
   // The two only differ on an honest part that the readings taken haven't cleared.
   spec is_secret = accused != before.mystery.machine.plug
-    and accused < before.notebook.layout.losses.size
+    and accused < before.notebook.layout.part_count()
     and not is_cleared(before.notebook.layout, before.notebook.readings, accused)
   claim if succeeds and before.accuse(accused, cited) returns ruling {
     result == if is_secret { :not_proved } else { ruling.verdict }

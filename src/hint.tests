@@ -18,7 +18,7 @@ fn late_game(mystery: Mystery, left: Int, edit rng: Rng) -> Game {
 
 // Types what the hints say, lucky or not, until they make an accusation or have nothing to suggest.
 fn hints_win(take game: Game) -> Bool {
-  for _ in 0..2 * game.notebook.layout.losses.size {
+  for _ in 0..2 * game.notebook.layout.part_count() {
     suggestions = hint(game.notebook).lines()[1..].map(line => "{line}")
     if suggestions.is_empty() { return false }
     for line in suggestions {
@@ -98,7 +98,7 @@ test "late in a game, the hints win whenever metering every suspect would" {
 // time.
 
 fn plugs_that_fit(layout: Layout, readings: [Watts?]) -> List<Part> {
-  Group.whole(layout.losses.size).parts().filter(part => could_be_plugged(layout, readings, part))
+  layout.parts().filter(part => could_be_plugged(layout, readings, part))
 }
 
 fn supposing(take readings: List<Watts?>, index: Int, watts: Watts) -> List<Watts?> {

@@ -1,4 +1,5 @@
 // What anyone can see of a machine: its parts, their posted losses and the belts between them.
+import ./group { Group }
 
 // Each name begins with its own letter, which is all that a player has to type.
 const part_names: List<Text> = [
@@ -27,6 +28,21 @@ pub data Layout { columns: Size, losses: List<Loss>, belts: List<Belt> }
   where 1 <= columns <= losses.size <= max_parts,
     belts.size <= max_belts,
     every belt in belts { belt.from < losses.size and belt.to < losses.size }
+
+pub fn Layout.part_count(self) -> Size { @losses.size }
+
+// The group that has every part.
+pub fn Layout.whole(self) -> Group {
+  claim every part: Part { result.has(part) == (part < @losses.size) }
+
+  Group.whole(@part_count())
+}
+
+pub fn Layout.parts(self) -> List<Part> {
+  claim every part: Part { result.has(part) == (part < @losses.size) }
+
+  @whole().parts()
+}
 
 pub fn name(part: Part) -> Str { part_names[part] }
 

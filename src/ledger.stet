@@ -32,7 +32,7 @@ pub spec fn is_overdrawn(layout: Layout, readings: Readings, group: Group) -> Bo
   (every index, belt in layout.belts {
     if enters(belt, group) { readings.get(index) is some(some(_)) }
   })
-    and lost_in(layout, group, layout.losses.size)
+    and lost_in(layout, group, layout.part_count())
         + read_out_of(layout, readings, group, layout.belts.size)
       > 0
 }
@@ -47,15 +47,15 @@ pub spec fn is_closed(layout: Layout, readings: Readings, group: Group) -> Bool 
 // The rest of the machine.
 spec fn outside(layout: Layout, group: Group) -> Group {
   claim every part: Int {
-    result.has(part) == (0 <= part < layout.losses.size and not group.has(part))
+    result.has(part) == (0 <= part < layout.part_count() and not group.has(part))
   }
 
-  Group.whole(layout.losses.size).without(group)
+  layout.whole().without(group)
 }
 
 // The posted losses of those of the first `count` parts that are in the group.
 pub spec fn lost_in(layout: Layout, group: Group, count: Int) -> Int {
-  if count <= 0 or count > layout.losses.size { return 0 }
+  if count <= 0 or count > layout.part_count() { return 0 }
   lost_in(layout, group, count - 1)
     + if group.has(count - 1) { layout.losses[count - 1] } else { 0 }
 }
@@ -72,7 +72,7 @@ pub spec fn crossing(belt: Belt, group: Group, watts: Int) -> Int {
 }
 
 pub fn losses_inside(layout: Layout, group: Group) -> Int {
-  claim result == lost_in(layout, group, layout.losses.size)
+  claim result == lost_in(layout, group, layout.part_count())
 
   var total = 0
   for part, loss in layout.losses {
@@ -86,7 +86,7 @@ pub fn losses_inside(layout: Layout, group: Group) -> Int {
 pub fn unexplained(layout: Layout, readings: Readings, group: Group) -> Int {
   require readings.size == layout.belts.size
   claim result
-    == lost_in(layout, group, layout.losses.size)
+    == lost_in(layout, group, layout.part_count())
       + read_out_of(layout, readings, group, layout.belts.size)
 
   claim -max_total <= result <= max_total
@@ -157,7 +157,7 @@ pub fn could_be_decided(layout: Layout, readings: Readings, group: Group) -> Boo
         or is_overdrawn(layout, later, outside(layout, group)))
   }
 
-  rest = Group.whole(layout.losses.size).without(group)
+  rest = layout.whole().without(group)
   could_be_caught(layout, readings, group) or could_be_caught(layout, readings, rest)
 }
 
@@ -193,7 +193,7 @@ pub fn finding(layout: Layout, readings: Readings, group: Group) -> Finding {
     closed_group_with_plug_is_overdrawn(machine, readings, outside(layout, group))
   }
 
-  rest = Group.whole(layout.losses.size).without(group)
+  rest = layout.whole().without(group)
   if holds_plug(layout, readings, group) { return :inside }
   if holds_plug(layout, readings, rest) { :outside } else { :undecided }
 }

@@ -8,10 +8,10 @@ pub type Machine {
   pub readonly power: List<Watts>,
   pub readonly plug: Part,
 }
-  claim @power.size == @layout.belts.size and @plug < @layout.losses.size
+  claim @power.size == @layout.belts.size and @plug < @layout.part_count()
   // Every honest part passes on what it receives, less its posted loss. The plugged one makes up
   // all that the machine loses.
-  claim every part in 0..@layout.losses.size {
+  claim every part in 0..@layout.part_count() {
     net_output(@layout.belts, @power, part) + @layout.losses[part]
       == if part == @plug { @layout.losses.sum() } else { 0 }
   }
@@ -30,15 +30,15 @@ pub spec fn output_on(belts: [Belt], power: [Watts], index: Int, part: Int) -> I
 // The plug feeds each part its loss. More power then goes round in loops, which changes no part's
 // balance, but keeps every belt turning and makes a large reading only a weak clue to the plug.
 pub fn Machine.start(layout: Layout, plug: Part, edit rng: Rng) -> Machine {
-  require plug < layout.losses.size
-  proved require is_connected(layout.belts, layout.losses.size)
+  require plug < layout.part_count()
+  proved require is_connected(layout.belts, layout.part_count())
   claim result.layout == layout and result.plug == plug
   claim terminates
   claim never panics
 
   var power: List<Watts> = List.filled(layout.belts.size, 0)
   for fed, loss in layout.losses {
-    invariant every part in 0..layout.losses.size {
+    invariant every part in 0..layout.part_count() {
       net_output(layout.belts, power, part) + (if part < fed { layout.losses[part] } else { 0 })
         == if part == plug { layout.losses[..fed].sum() } else { 0 }
     }
@@ -50,12 +50,12 @@ pub fn Machine.start(layout: Layout, plug: Part, edit rng: Rng) -> Machine {
 
   for index, belt in layout.belts {
     // The books are already right, and a loop leaves them so.
-    invariant every part in 0..layout.losses.size {
+    invariant every part in 0..layout.part_count() {
       net_output(layout.belts, power, part) + layout.losses[part]
         == if part == plug { layout.losses.sum() } else { 0 }
     }
 
-    invariant every watts in power { watts <= 9 * layout.losses.size + 2 * 40 * index }
+    invariant every watts in power { watts <= 9 * layout.part_count() + 2 * 40 * index }
 
     if power[index] > 0 { continue }
     watts = rng.between(5, 40)
@@ -81,28 +81,28 @@ pub fn Machine.meter(self, belts: [Int]) -> List<Watts?> {
 // Adds power to each belt on a shortest way from one part to another.
 fn send(layout: Layout, edit power: List<Watts>, from: Part, to: Part, watts: Watts) {
   require power.size == layout.belts.size
-  proved require is_connected(layout.belts, layout.losses.size)
-  proved require from < layout.losses.size, to < layout.losses.size
+  proved require is_connected(layout.belts, layout.part_count())
+  proved require from < layout.part_count(), to < layout.part_count()
   proved require every carried in power { carried + watts <= max_watts }
   claim power.size == layout.belts.size
   claim every index, carried in power { carried <= (old power)[index] + watts }
   claim terminates
   claim never panics
-  claim every part in 0..layout.losses.size {
+  claim every part in 0..layout.part_count() {
     net_output(layout.belts, power, part) - net_output(layout.belts, old power, part)
       == (if part == from { watts } else { 0 }) - (if part == to { watts } else { 0 })
   }
 
-  distances = distances_to(to, layout.belts, layout.losses.size)
+  distances = distances_to(to, layout.belts, layout.part_count())
   var at = from
   while at != to {
-    invariant every part in 0..layout.losses.size {
+    invariant every part in 0..layout.part_count() {
       net_output(layout.belts, power, part) - net_output(layout.belts, old power, part)
         == (if part == from { watts } else { 0 }) - (if part == at { watts } else { 0 })
     }
 
     // The way only gets nearer, so it takes no belt twice.
-    invariant at < layout.losses.size and power.size == layout.belts.size
+    invariant at < layout.part_count() and power.size == layout.belts.size
     invariant every index, carried in power {
       carried == (old power)[index]
         or (carried == (old power)[index] + watts

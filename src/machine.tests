@@ -3,7 +3,7 @@ import ./blueprint { Level }
 test "every belt turns, and only the plugged part is out of balance" (level: Level, seed: u32) {
   var rng = random.new(seed)
   layout = blueprint.design(level, edit rng)
-  plug = rng.below(layout.losses.size)
+  plug = rng.below(layout.part_count())
   machine = Machine.start(layout, plug, edit rng)
   expect machine.power.all(watts => watts > 0)
   for part, loss in layout.losses {

@@ -86,7 +86,7 @@ fn hide_plug(layout: Layout, edit rng: Rng, tries: Size = 100) -> Machine {
 
   reachable = layout.belts_where((_, belt) => not belt.is_caged)
   for _ in 0..tries {
-    plug = rng.below(layout.losses.size)
+    plug = rng.below(layout.part_count())
     machine = Machine.start(layout, plug, edit rng)
     readings = machine.meter(reachable)
     if convicts(layout, readings, plug) { return machine }
@@ -99,10 +99,10 @@ fn hide_plug(layout: Layout, edit rng: Rng, tries: Size = 100) -> Machine {
 
 fn uncaged_part(layout: Layout) -> Part {
   proved require is_playable(layout)
-  claim result < layout.losses.size and is_uncaged(layout.belts, result)
+  claim result < layout.part_count() and is_uncaged(layout.belts, result)
   claim never panics
 
-  for part in 0..layout.losses.size {
+  for part in 0..layout.part_count() {
     if not layout.belts.any(belt => belt.is_caged and belt.touches(part)) { return part }
   }
 
@@ -115,7 +115,7 @@ proof fn uncaged_plug_is_provable(machine: Machine, readings: List<Watts?>) {
   claim is_provable(machine)
 
   prove exposes(machine, readings) by {
-    prove every part in 0..machine.layout.losses.size {
+    prove every part in 0..machine.layout.part_count() {
       part == machine.plug or is_cleared(machine.layout, readings, part)
     } by {
       if part != machine.plug {

@@ -30,7 +30,7 @@ pub fn Notebook.finding(self, boundary: Group) -> Finding {
 // finding the boundary that shows it is the game.
 pub fn Notebook.suspects(self) -> Group {
   claim every part: Part {
-    result.has(part) == (part < @layout.losses.size and not @is_cleared_by(@boundaries, part))
+    result.has(part) == (part < @layout.part_count() and not @is_cleared_by(@boundaries, part))
   }
 
   // The cheat is never crossed off.
@@ -38,7 +38,7 @@ pub fn Notebook.suspects(self) -> Group {
     if machine.layout == @layout and agrees(machine, @readings) { result.has(machine.plug) }
   }
 
-  whole = Group.whole(@layout.losses.size)
+  whole = @layout.whole()
   var suspects = whole
   for boundary in @boundaries {
     match @finding(boundary) {

@@ -289,7 +289,7 @@ fn explain_mistake(mistake: Mistake, layout: Layout) -> Text {
   match mistake {
     :unknown_command => "That's not a command. Try: help"
     :no_such_part(word) =>
-      "There's no part {quoted(word)}. They go from A to {letter(layout.losses.size - 1)}."
+      "There's no part {quoted(word)}. They go from A to {letter(layout.part_count() - 1)}."
     :no_such_belt(word) => "There's no belt {quoted(word)}. They go from 1 to {layout.belts.size}."
     :usage(verb) => "Write it like this: {verb.usage}"
   }

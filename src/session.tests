@@ -100,7 +100,7 @@ test "an undecided sheet names a side exactly when the status line's suspects ar
 ) {
   set_time_limit(120s)
   mystery = Mystery.new(level, number)
-  everyone = Group.whole(mystery.machine.layout.losses.size).parts()
+  everyone = mystery.machine.layout.parts()
   var game = Game.new(mystery), rng = random.new(number)
   for belt in mystery.solution {
     game.read([belt])
@@ -146,7 +146,7 @@ test "play goes on once the meter is spent" {
 
 // Each turn takes a reading, clears a part or ends the game, so it can't go on for long.
 fn follow_hints_to_a_proof(edit game: Game) {
-  for _ in 0..2 * game.notebook.layout.losses.size {
+  for _ in 0..2 * game.notebook.layout.part_count() {
     suggestion = say(edit game, "hint")
     expect not suggestion.contains("luck")
     for line in suggestion.lines()[1..] {
@@ -343,7 +343,7 @@ test "two plugs look the same until a reading tells them apart" (level: Level, s
 
   reachable = layout.belts_where((index, _) => layout.can_reach(index))
   var lines: List<Text> = ["help", "hint", "xyzzy", "read {sheet.numbers(reachable)}"]
-  for part in 0..layout.losses.size { lines += ["b {letter(part)}", "accuse {letter(part)} 1"] }
+  for part in 0..layout.part_count() { lines += ["b {letter(part)}", "accuse {letter(part)} 1"] }
   for index, belt in layout.belts {
     if belt.is_caged or is_alike[index] { lines.push("read {index + 1}") }
   }

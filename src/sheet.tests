@@ -69,7 +69,7 @@ test "an undecided boundary asks for readings exactly when they could decide it"
   set_time_limit(120s)
   var rng = random.new(seed)
   layout = blueprint.design(level, edit rng)
-  machine = Machine.start(layout, rng.below(layout.losses.size), edit rng)
+  machine = Machine.start(layout, rng.below(layout.part_count()), edit rng)
   for _ in 0..50 {
     share_read = rng.float()
     var taken = List<Int>()
@@ -78,14 +78,14 @@ test "an undecided boundary asks for readings exactly when they could decide it"
     }
 
     readings = machine.meter(taken)
-    group = Group { bits: u16(rng.below(group_count(layout.losses.size))) }
+    group = Group { bits: u16(rng.below(group_count(layout.part_count()))) }
     if finding(layout, readings, group) != :undecided { continue }
 
     untried = layout.belts_where((index, belt) => {
       crosses(belt, group) and not belt.is_caged and not taken.has(index)
     })
 
-    sheet = write_up(layout, readings, group, Group.whole(layout.losses.size))
+    sheet = write_up(layout, readings, group, layout.whole())
     (_, asked_for) = sheet.cut_text(": read ")
     if could_decide(layout, readings, group, untried) {
       expect asked_for == numbers(untried)

@@ -22,7 +22,7 @@ spec fn describes(search: Search, layout: Layout, readings: Readings) -> Bool {
     and search.cages == layout.belts.filter(belt => belt.is_caged)
     and every part: Part {
       search.suspects.has(part)
-        == (part < layout.losses.size and not is_cleared(layout, readings, part))
+        == (part < layout.part_count() and not is_cleared(layout, readings, part))
     }
 }
 
@@ -112,7 +112,7 @@ proof fn settled_scene_exposes(machine: Machine, readings: Readings) {
 
       nothing_else_helps(machine, readings, scene)
     } else {
-      prove every part in 0..layout.losses.size {
+      prove every part in 0..layout.part_count() {
         part == machine.plug or is_cleared(layout, readings, part)
       } by {
         if scene.has(part) {

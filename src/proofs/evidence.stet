@@ -18,7 +18,7 @@ pub proof fn closed_boundary_clears(machine: Machine, readings: Readings, group:
   require group.has(part) != group.has(machine.plug)
   claim is_cleared(machine.layout, readings, part)
 
-  spec whole = Group.whole(machine.layout.losses.size)
+  spec whole = machine.layout.whole()
   spec side = if group.has(machine.plug) { whole.intersection(group) } else { whole.without(group) }
   prove side.bits <= whole.bits by bits
   closed_group_with_plug_is_overdrawn(machine, readings, side)
@@ -49,10 +49,10 @@ pub proof fn nothing_else_helps(machine: Machine, readings: Readings, scene: Gro
   claim exposes(machine, readings)
 
   prove every others: List<Watts?> {
-    every part in 0..layout.losses.size {
+    every part in 0..layout.part_count() {
       every group: Group {
         if could_be_read(machine, others)
-            and group.bits < group_count(layout.losses.size)
+            and group.bits < group_count(layout.part_count())
             and is_overdrawn(layout, others, group)
             and not group.has(part) {
           is_cleared(layout, readings, part)

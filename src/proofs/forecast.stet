@@ -25,7 +25,7 @@ spec fn is_metered(layout: Layout, readings: Readings, index: Int, group: Group)
 }
 
 spec fn is_kept(books: Books, layout: Layout, readings: Readings, index: Int) -> Bool {
-  books.group.bits < group_count(layout.losses.size)
+  books.group.bits < group_count(layout.part_count())
     and is_metered(layout, readings, index, books.group)
     and books.total == total_of(layout, readings, books.group)
     and every belt: Belt {
@@ -36,7 +36,8 @@ spec fn is_kept(books: Books, layout: Layout, readings: Readings, index: Int) ->
 
 spec fn lists_books(all_books: [Books], layout: Layout, readings: Readings, index: Int) -> Bool {
   (every books in all_books { is_kept(books, layout, readings, index) }) and every group: Group {
-    if group.bits < group_count(layout.losses.size) and is_metered(layout, readings, index, group) {
+    if group.bits < group_count(layout.part_count())
+        and is_metered(layout, readings, index, group) {
       any books in all_books { books.group == group }
     }
   }
@@ -79,7 +80,7 @@ spec fn is_worked_out(
   belt: Belt,
   watts: Int,
 ) -> Bool {
-  theory.suspect < layout.losses.size
+  theory.suspect < layout.part_count()
     and theory.fitting.has(watts) == fits(layout, all_books, belt, theory.suspect, watts)
     and if is_possible(layout, all_books, belt, theory.suspect, watts) {
       theory.possible.has(watts)
@@ -185,7 +186,7 @@ proof fn theories_foretell(
 
   require is_next_reading(machine, readings, index, later)
   require lists_books(all_books, machine.layout, readings, index)
-  require every part in 0..machine.layout.losses.size {
+  require every part in 0..machine.layout.part_count() {
     is_cleared(machine.layout, readings, part) or any theory in theories { theory.suspect == part }
   }
 
@@ -209,7 +210,7 @@ proof fn theories_foretell(
     fits_unless_cleared(machine, readings, index, later, all_books, theory.suspect)
   }
 
-  prove every part in 0..layout.losses.size {
+  prove every part in 0..layout.part_count() {
     is_cleared(layout, later, part) or any theory in theories { theory.suspect == part }
   } by {
     stays_cleared(machine, readings, later, part)

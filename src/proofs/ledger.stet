@@ -10,7 +10,7 @@ pub proof fn overdrawn_group_has_plug(machine: Machine, readings: Readings, grou
   if agrees(machine, readings)
       and is_overdrawn(machine.layout, readings, group)
       and not group.has(machine.plug) {
-    parts_balance(machine, group, machine.layout.losses.size)
+    parts_balance(machine, group, machine.layout.part_count())
     readings_understate(machine, readings, group, machine.layout.belts.size)
   }
 }
@@ -32,13 +32,13 @@ pub proof fn closed_group_with_plug_is_overdrawn(
 proof fn closed_books_are_exact(machine: Machine, readings: Readings, group: Group) {
   spec layout = machine.layout
   claim if agrees(machine, readings) and is_closed(layout, readings, group) {
-    lost_in(layout, group, layout.losses.size)
+    lost_in(layout, group, layout.part_count())
         + read_out_of(layout, readings, group, layout.belts.size)
       == if group.has(machine.plug) { layout.losses.sum() } else { 0 }
   }
 
   if agrees(machine, readings) and is_closed(layout, readings, group) {
-    parts_balance(machine, group, layout.losses.size)
+    parts_balance(machine, group, layout.part_count())
     readings_are_complete(machine, readings, group, layout.belts.size)
   }
 }
@@ -52,7 +52,7 @@ spec fn group_output(machine: Machine, group: Group, parts: Int, belts: Int) -> 
 }
 
 proof fn parts_balance(machine: Machine, group: Group, parts: Int) {
-  require 0 <= parts <= machine.layout.losses.size
+  require 0 <= parts <= machine.layout.part_count()
   claim group_output(machine, group, parts, machine.layout.belts.size)
       + lost_in(machine.layout, group, parts)
     == if machine.plug < parts and group.has(machine.plug) {
@@ -81,11 +81,11 @@ proof fn readings_understate(machine: Machine, readings: Readings, group: Group,
   require agrees(machine, readings), is_overdrawn(machine.layout, readings, group)
   require 0 <= belts <= machine.layout.belts.size
   claim read_out_of(machine.layout, readings, group, belts)
-    <= group_output(machine, group, machine.layout.losses.size, belts)
+    <= group_output(machine, group, machine.layout.part_count(), belts)
 
   if belts > 0 {
     readings_understate(machine, readings, group, belts - 1)
-    one_more_belt(machine, group, machine.layout.losses.size, belts - 1)
+    one_more_belt(machine, group, machine.layout.part_count(), belts - 1)
   }
 }
 
@@ -93,11 +93,11 @@ proof fn readings_are_complete(machine: Machine, readings: Readings, group: Grou
   require agrees(machine, readings), is_closed(machine.layout, readings, group)
   require 0 <= belts <= machine.layout.belts.size
   claim read_out_of(machine.layout, readings, group, belts)
-    == group_output(machine, group, machine.layout.losses.size, belts)
+    == group_output(machine, group, machine.layout.part_count(), belts)
 
   if belts > 0 {
     readings_are_complete(machine, readings, group, belts - 1)
-    one_more_belt(machine, group, machine.layout.losses.size, belts - 1)
+    one_more_belt(machine, group, machine.layout.part_count(), belts - 1)
   }
 }
 
@@ -118,7 +118,7 @@ pub proof fn hides_no_more(
 
   claim is_overdrawn(layout, readings, group)
 
-  parts_balance(machine, first, layout.losses.size)
+  parts_balance(machine, first, layout.part_count())
   unread_output_is_no_more(machine, first_readings, first, readings, group, layout.belts.size)
 }
 
@@ -153,20 +153,20 @@ proof fn unread_output_is_no_more(
     is_no_worse(machine.layout, first_readings, first, readings, group)
   require 0 <= belts <= machine.layout.belts.size
 
-  claim group_output(machine, group, layout.losses.size, belts)
+  claim group_output(machine, group, layout.part_count(), belts)
       - read_out_of(layout, readings, group, belts)
-    <= group_output(machine, first, layout.losses.size, belts)
+    <= group_output(machine, first, layout.part_count(), belts)
       - read_out_of(layout, first_readings, first, belts)
 
   if belts > 0 {
     unread_output_is_no_more(machine, first_readings, first, readings, group, belts - 1)
-    one_more_belt(machine, first, layout.losses.size, belts - 1)
-    one_more_belt(machine, group, layout.losses.size, belts - 1)
+    one_more_belt(machine, first, layout.part_count(), belts - 1)
+    one_more_belt(machine, group, layout.part_count(), belts - 1)
   }
 }
 
 pub spec fn total_of(layout: Layout, readings: Readings, group: Group) -> Int {
-  lost_in(layout, group, layout.losses.size)
+  lost_in(layout, group, layout.part_count())
     + read_out_of(layout, readings, group, layout.belts.size)
 }
 
@@ -181,7 +181,7 @@ pub proof fn total_is_limited(machine: Machine, readings: Readings, group: Group
   }
 
   if is_overdrawn(layout, readings, group) {
-    parts_balance(machine, group, layout.losses.size)
+    parts_balance(machine, group, layout.part_count())
     readings_understate(machine, readings, group, layout.belts.size)
   }
 }
@@ -218,7 +218,7 @@ pub proof fn unread_output_is_limited(
 
   claim total_of(layout, readings, group) < layout.losses.sum()
 
-  parts_balance(machine, source, layout.losses.size)
+  parts_balance(machine, source, layout.part_count())
   unread_input_is_covered(machine, source_readings, source, readings, group, layout.belts.size)
 }
 
@@ -238,13 +238,13 @@ proof fn unread_input_is_covered(
   require 0 <= belts <= machine.layout.belts.size
 
   claim read_out_of(layout, readings, group, belts)
-      - group_output(machine, group, layout.losses.size, belts)
-    <= group_output(machine, source, layout.losses.size, belts)
+      - group_output(machine, group, layout.part_count(), belts)
+    <= group_output(machine, source, layout.part_count(), belts)
       - read_out_of(layout, source_readings, source, belts)
 
   if belts > 0 {
     unread_input_is_covered(machine, source_readings, source, readings, group, belts - 1)
-    one_more_belt(machine, source, layout.losses.size, belts - 1)
-    one_more_belt(machine, group, layout.losses.size, belts - 1)
+    one_more_belt(machine, source, layout.part_count(), belts - 1)
+    one_more_belt(machine, group, layout.part_count(), belts - 1)
   }
 }
