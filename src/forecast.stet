@@ -9,7 +9,7 @@ import ./evidence {
 import ./group { Group, group_count }
 import ./layout { Belt, Layout, Part, Watts, max_watts }
 import ./ledger {
-  Readings, agrees, crossing, enters, is_overdrawn, leaves, max_total, read_out_of,
+  Readings, agrees, can_still_read, crossing, enters, is_overdrawn, leaves, max_total, read_out_of,
   total_is_limited, total_of, unexplained, unread_output_is_limited,
 }
 import ./machine { Machine }
@@ -86,8 +86,8 @@ pub fn best_chance(layout: Layout, readings: Readings) -> Chance {
   claim never panics
 
   var best = Chance.hopeless
-  for index, belt in layout.belts {
-    if belt.is_caged or readings[index] is not none { continue }
+  for index in 0..layout.belts.size {
+    if not can_still_read(layout, readings, index) { continue }
     chance = weigh(index, theories_for(layout, readings, index))
     if chance is :sure(_) { return chance }
     if best is :hopeless { best = chance }
@@ -161,8 +161,7 @@ fn books_after(layout: Layout, readings: Readings, index: Int) -> List<Books> {
   claim lists_books(result, layout, readings, index)
 
   cages = layout.belts.filter(belt => belt.is_caged)
-  unread =
-    layout.belts_where((at, belt) => at != index and readings[at] is none and not belt.is_caged)
+  unread = layout.belts_where((at, _) => at != index and can_still_read(layout, readings, at))
   var all_books = List<Books>()
   for bits in 0..group_count(layout.part_count()) {
     invariant every books in all_books { is_kept(books, layout, readings, index) }

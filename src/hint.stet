@@ -4,7 +4,7 @@ import ./evidence { argument, exposes, own_belts_convict }
 import ./forecast { Chance, always_wins, best_chance, never_wins }
 import ./group { Group }
 import ./layout { Layout, Part, Watts, max_belts }
-import ./ledger { Readings, agrees, could_be_caught, could_follow, is_overdrawn }
+import ./ledger { Readings, agrees, can_still_read, could_be_caught, could_follow, is_overdrawn }
 import ./machine { Machine }
 import ./notebook { Notebook }
 import ./sheet { letters, numbers }
@@ -158,7 +158,7 @@ fn spot_checks(layout: Layout, readings: Readings) -> List<SpotCheck> {
     .map(suspect => SpotCheck {
       suspect,
       belts: layout.belts_where((index, belt) => {
-        belt.touches(suspect) and not belt.is_caged and readings[index] is none
+        belt.touches(suspect) and can_still_read(layout, readings, index)
       }),
     })
 }

@@ -20,6 +20,10 @@ pub fn leaves(belt: Belt, group: Group) -> Bool { group.has(belt.from) and not g
 
 pub fn crosses(belt: Belt, group: Group) -> Bool { group.has(belt.from) != group.has(belt.to) }
 
+pub fn can_still_read(layout: Layout, readings: Readings, index: Int) -> Bool {
+  layout.can_reach(index) and readings.get(index) is some(none)
+}
+
 // Whether every reading is what the machine's belt really carries.
 pub spec fn agrees(machine: Machine, readings: Readings) -> Bool {
   readings.size == machine.power.size
