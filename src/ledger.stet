@@ -35,10 +35,7 @@ pub spec fn agrees(machine: Machine, readings: Readings) -> Bool {
 pub spec fn is_overdrawn(layout: Layout, readings: Readings, group: Group) -> Bool {
   (every index, belt in layout.belts {
     if enters(belt, group) { readings.get(index) is some(some(_)) }
-  })
-    and lost_in(layout, group, layout.part_count())
-        + read_out_of(layout, readings, group, layout.belts.size)
-      > 0
+  }) and total_of(layout, readings, group) > 0
 }
 
 // Every belt with just one end in the group has been read.
@@ -55,6 +52,12 @@ spec fn outside(layout: Layout, group: Group) -> Group {
   }
 
   layout.whole().without(group)
+}
+
+// A boundary's total: out + lost - in, by the readings so far.
+pub spec fn total_of(layout: Layout, readings: Readings, group: Group) -> Int {
+  lost_in(layout, group, layout.part_count())
+    + read_out_of(layout, readings, group, layout.belts.size)
 }
 
 // The posted losses of those of the first `count` parts that are in the group.
@@ -89,10 +92,7 @@ pub fn losses_inside(layout: Layout, group: Group) -> Int {
 // What the group gives out and loses, less what it takes in. Unread belts count for nothing.
 pub fn unexplained(layout: Layout, readings: Readings, group: Group) -> Int {
   require readings.size == layout.belts.size
-  claim result
-    == lost_in(layout, group, layout.part_count())
-      + read_out_of(layout, readings, group, layout.belts.size)
-
+  claim result == total_of(layout, readings, group)
   claim -max_total <= result <= max_total
   claim never panics
 

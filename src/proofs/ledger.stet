@@ -32,8 +32,7 @@ pub proof fn closed_group_with_plug_is_overdrawn(
 proof fn closed_books_are_exact(machine: Machine, readings: Readings, group: Group) {
   spec layout = machine.layout
   claim if agrees(machine, readings) and is_closed(layout, readings, group) {
-    lost_in(layout, group, layout.part_count())
-        + read_out_of(layout, readings, group, layout.belts.size)
+    total_of(layout, readings, group)
       == if group.has(machine.plug) { layout.losses.sum() } else { 0 }
   }
 
@@ -163,11 +162,6 @@ proof fn unread_output_is_no_more(
     one_more_belt(machine, first, layout.part_count(), belts - 1)
     one_more_belt(machine, group, layout.part_count(), belts - 1)
   }
-}
-
-pub spec fn total_of(layout: Layout, readings: Readings, group: Group) -> Int {
-  lost_in(layout, group, layout.part_count())
-    + read_out_of(layout, readings, group, layout.belts.size)
 }
 
 // No group is overdrawn by more than the plug supplies.
