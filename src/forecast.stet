@@ -158,13 +158,13 @@ fn theories_for(layout: Layout, readings: Readings, index: Int) -> List<Theory> 
 // Once the belt is read, only caged belts will bring unknown power into these boundaries.
 fn books_after(layout: Layout, readings: Readings, index: Int) -> List<Books> {
   require readings.size == layout.belts.size
-  claim lists_books(result, layout, readings, index)
+  claim covers_metered_groups(result, layout, readings, index)
 
   cages = layout.belts.filter(belt => belt.is_caged)
   unread = layout.belts_where((at, _) => at != index and can_still_read(layout, readings, at))
   var all_books = List<Books>()
   for bits in 0..group_count(layout.part_count()) {
-    invariant every books in all_books { is_kept(books, layout, readings, index) }
+    invariant every books in all_books { are_true_books(books, layout, readings, index) }
     invariant every done: Group {
       if done.bits < bits and is_metered(layout, readings, index, done) {
         any books in all_books { books.group == done }
@@ -186,14 +186,14 @@ fn books_after(layout: Layout, readings: Readings, index: Int) -> List<Books> {
 // No group can give more than it gets, apart from the plug's power if the plug is inside.
 fn fitting_figures(layout: Layout, all_books: [Books], belt: Belt, plug: Part) -> Figures {
   claim every watts: Watts {
-    result.has(watts) == fits(layout, all_books, belt, plug, watts)
+    result.has(watts) == leaves_a_suspect(layout, all_books, belt, plug, watts)
   }
 
   supply = layout.losses.sum()
   var figures = Figures {}
   for done, books in all_books {
     invariant every watts: Watts {
-      figures.has(watts) == fits(layout, all_books[..done], belt, plug, watts)
+      figures.has(watts) == leaves_a_suspect(layout, all_books[..done], belt, plug, watts)
     }
 
     if books.cages_in.is_empty() {
@@ -208,7 +208,7 @@ fn fitting_figures(layout: Layout, all_books: [Books], belt: Belt, plug: Part) -
 // plug's power. So in a case that can be proved, that's the most that it brings into a group.
 fn possible_figures(layout: Layout, all_books: [Books], belt: Belt, plug: Part) -> Figures {
   claim every watts: Watts {
-    if is_possible(layout, all_books, belt, plug, watts) { result.has(watts) }
+    if suits_a_provable_case(layout, all_books, belt, plug, watts) { result.has(watts) }
   }
 
   if layout.belts.any(cage => cage.is_caged and cage.to == plug and cage.from != plug) {

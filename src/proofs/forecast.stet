@@ -2,6 +2,7 @@
 // possible ones, and it fits just the suspects that it would leave.
 part of forecast
 
+// The figure would leave some other part a suspect too.
 spec fn has_rival(theories: [Theory], theory: Theory, watts: Int) -> Bool {
   any rival in theories { rival.suspect != theory.suspect and rival.fitting.has(watts) }
 }
@@ -15,7 +16,7 @@ spec fn foretells(theories: [Theory], machine: Machine, later: Readings, watts: 
   }
 }
 
-// Every other belt that enters the group has been read, or is caged.
+// Once the belt at `index` is read, every belt that enters the group will be read or caged.
 spec fn is_metered(layout: Layout, readings: Readings, index: Int, group: Group) -> Bool {
   every at, belt in layout.belts {
     if enters(belt, group) {
@@ -24,7 +25,8 @@ spec fn is_metered(layout: Layout, readings: Readings, index: Int, group: Group)
   }
 }
 
-spec fn is_kept(books: Books, layout: Layout, readings: Readings, index: Int) -> Bool {
+// The books are for a metered group, and have its real total and just the cages that enter it.
+spec fn are_true_books(books: Books, layout: Layout, readings: Readings, index: Int) -> Bool {
   books.group.bits < group_count(layout.part_count())
     and is_metered(layout, readings, index, books.group)
     and books.total == total_of(layout, readings, books.group)
@@ -34,20 +36,36 @@ spec fn is_kept(books: Books, layout: Layout, readings: Readings, index: Int) ->
     }
 }
 
-spec fn lists_books(all_books: [Books], layout: Layout, readings: Readings, index: Int) -> Bool {
-  (every books in all_books { is_kept(books, layout, readings, index) }) and every group: Group {
-    if group.bits < group_count(layout.part_count())
-        and is_metered(layout, readings, index, group) {
-      any books in all_books { books.group == group }
+// The list has true books for every metered group, and nothing else.
+spec fn covers_metered_groups(
+  all_books: [Books],
+  layout: Layout,
+  readings: Readings,
+  index: Int,
+) -> Bool {
+  (every books in all_books { are_true_books(books, layout, readings, index) })
+    and every group: Group {
+      if group.bits < group_count(layout.part_count())
+          and is_metered(layout, readings, index, group) {
+        any books in all_books { books.group == group }
+      }
     }
-  }
 }
 
+// What the total would be if the belt showed this figure.
 spec fn Books.total_with(self, belt: Belt, watts: Int) -> Int {
   @total + crossing(belt, @group, watts)
 }
 
-spec fn fits(layout: Layout, all_books: [Books], belt: Belt, plug: Part, watts: Int) -> Bool {
+// This figure on the belt wouldn't clear `plug`. No group whose input is all known would give more
+// than it gets, apart from the plug's power if it has that part.
+spec fn leaves_a_suspect(
+  layout: Layout,
+  all_books: [Books],
+  belt: Belt,
+  plug: Part,
+  watts: Int,
+) -> Bool {
   every books in all_books {
     if books.cages_in.is_empty() {
       books.total_with(belt, watts) <= if books.group.has(plug) { layout.losses.sum() } else { 0 }
@@ -55,14 +73,17 @@ spec fn fits(layout: Layout, all_books: [Books], belt: Belt, plug: Part, watts: 
   }
 }
 
-spec fn is_possible(
+// What has to hold of this figure if `plug` is the cheat in a case that can be proved. It stays a
+// suspect, no caged belt drives it, and no caged belt that it drives has to carry as much as the
+// plug's power.
+spec fn suits_a_provable_case(
   layout: Layout,
   all_books: [Books],
   belt: Belt,
   plug: Part,
   watts: Int,
 ) -> Bool {
-  fits(layout, all_books, belt, plug, watts)
+  leaves_a_suspect(layout, all_books, belt, plug, watts)
     and (every cage in layout.belts {
       not (cage.is_caged and cage.to == plug and cage.from != plug)
     })
@@ -73,7 +94,9 @@ spec fn is_possible(
     }
 }
 
-spec fn is_worked_out(
+// The theory judges this figure as the books do. It's a fitting one exactly if it leaves the part a
+// suspect, and a possible one at least if it suits a provable case.
+spec fn follows_from_books(
   theory: Theory,
   layout: Layout,
   all_books: [Books],
@@ -81,12 +104,14 @@ spec fn is_worked_out(
   watts: Int,
 ) -> Bool {
   theory.suspect < layout.part_count()
-    and theory.fitting.has(watts) == fits(layout, all_books, belt, theory.suspect, watts)
-    and if is_possible(layout, all_books, belt, theory.suspect, watts) {
+    and theory.fitting.has(watts)
+      == leaves_a_suspect(layout, all_books, belt, theory.suspect, watts)
+    and if suits_a_provable_case(layout, all_books, belt, theory.suspect, watts) {
       theory.possible.has(watts)
     }
 }
 
+// The new reading changes a group's total by just its own figure.
 proof fn reading_adds_its_figure(
   machine: Machine,
   readings: Readings,
@@ -109,6 +134,7 @@ proof fn reading_adds_its_figure(
   }
 }
 
+// For the real figure, the books tell in advance just which parts the reading will clear.
 proof fn fits_unless_cleared(
   machine: Machine,
   readings: Readings,
@@ -120,9 +146,9 @@ proof fn fits_unless_cleared(
   spec layout = machine.layout
 
   require is_next_reading(machine, readings, index, later)
-  require lists_books(all_books, machine.layout, readings, index)
+  require covers_metered_groups(all_books, machine.layout, readings, index)
 
-  claim fits(layout, all_books, layout.belts[index], part, machine.power[index])
+  claim leaves_a_suspect(layout, all_books, layout.belts[index], part, machine.power[index])
     == not is_cleared(layout, later, part)
 
   prove every books in all_books {
@@ -146,9 +172,15 @@ proof fn real_figure_is_possible(
   spec layout = machine.layout
 
   require is_next_reading(machine, readings, index, later)
-  require lists_books(all_books, machine.layout, readings, index)
+  require covers_metered_groups(all_books, machine.layout, readings, index)
 
-  claim is_possible(layout, all_books, layout.belts[index], machine.plug, machine.power[index])
+  claim suits_a_provable_case(
+    layout,
+    all_books,
+    layout.belts[index],
+    machine.plug,
+    machine.power[index],
+  )
 
   plug_is_never_cleared(machine, later)
   fits_unless_cleared(machine, readings, index, later, all_books, machine.plug)
@@ -185,13 +217,13 @@ proof fn theories_foretell(
   spec layout = machine.layout
 
   require is_next_reading(machine, readings, index, later)
-  require lists_books(all_books, machine.layout, readings, index)
+  require covers_metered_groups(all_books, machine.layout, readings, index)
   require every part in 0..machine.layout.part_count() {
     is_cleared(machine.layout, readings, part) or any theory in theories { theory.suspect == part }
   }
 
   require every theory in theories {
-    is_worked_out(
+    follows_from_books(
       theory,
       machine.layout,
       all_books,
