@@ -6,6 +6,7 @@ import ./game { Game }
 import ./layout { Belt }
 import ./model { could_be_plugged, find_power }
 import ./mystery { Mystery }
+import ./player { draw_argument }
 import ./session
 
 // The player has read belts at random, until this many readings are left.
@@ -54,7 +55,7 @@ test "when the plan doesn't fit, a hint's gamble leaves enough to check a suspec
     for _ in 0..10 {
       var game = late_game(mystery, rng.between(1, 3), edit rng)
       suspects = evidence.suspects(layout, game.notebook.readings)
-      for boundary in evidence.argument(layout, game.notebook.readings) { game.draw(boundary) }
+      draw_argument(edit game)
       (_, some(gamble)) = hint(game.notebook).cut_text("With luck:") else continue
       for line in gamble.lines() { _ = session.respond(edit game, line) }
       gambles += 1
@@ -187,7 +188,7 @@ test "with one reading left or none, a hint is sure if it can be, and else lucky
   var rng = random.new(number)
   for left in [1, 1, 1, 0] {
     var game = late_game(mystery, left, edit rng)
-    for boundary in evidence.argument(layout, game.notebook.readings) { game.draw(boundary) }
+    draw_argument(edit game)
     given = hint(game.notebook)
     if plugs_that_fit(layout, game.notebook.readings).size == 1 {
       expect given.starts_with("You have all")

@@ -1,17 +1,10 @@
 import random
 import ./blueprint { Level }
 import ./mystery { Mystery }
-import ./evidence
+import ./player { draw_argument, draw_some_of_argument, say }
 
 // In this case the plug is in the Drum, belts 9 and 12 are caged, and there are 8 readings.
 fn new_game() -> Game { Game.new(Mystery.new(:normal, 7)) }
-
-fn say(edit game: Game, line: Str) -> Text {
-  reply = respond(edit game, line) else panic("the line isn't blank")
-  expect not reply.ends_game
-  expect reply.text.lines().all(printed => printed.size < 80)
-  reply.text
-}
 
 table Slip   | line: Str              | answer: Str {
   gibberish  | "xyzzy"                | "That's not a command. Try: help"
@@ -104,9 +97,7 @@ test "an undecided sheet names a side exactly when the status line's suspects ar
   var game = Game.new(mystery), rng = random.new(number)
   for belt in mystery.solution {
     game.read([belt])
-    for boundary in evidence.argument(game.notebook.layout, game.notebook.readings) {
-      if rng.chance(0.5) { game.draw(boundary) }
-    }
+    draw_some_of_argument(edit game, () => rng.chance(0.5))
 
     for _ in 0..10 {
       parts = letters(Group.of(rng.sample(everyone, rng.between(1, everyone.size))))
@@ -192,10 +183,7 @@ test "after any moves, a hint that promises a proof leads to one" (
     expect respond(edit game, line)?.ends_game == false
   }
 
-  for boundary in evidence.argument(game.notebook.layout, game.notebook.readings) {
-    game.draw(boundary)
-  }
-
+  draw_argument(edit game)
   given = say(edit game, "hint")
   if not given.contains("luck") and given != "This case can't be proved now." {
     follow_hints_to_a_proof(edit game)

@@ -1,12 +1,6 @@
 import ./layout { letter }
+import ./player { say }
 import ./sheet { numbers }
-
-fn say(edit tour: Tour, line: Str) -> Text {
-  reply = tour.respond(line) else panic("the line isn't blank")
-  expect not reply.ends_game
-  expect reply.text.lines().all(printed => printed.size < 80)
-  reply.text
-}
 
 // Its first case has been proved, for 70 points.
 fn waiting_tour() -> Tour {
