@@ -10,6 +10,12 @@ fn waiting_tour() -> Tour {
   tour
 }
 
+// A player who left now would only hear of the wheels if the case had no verdict yet.
+fn expect_farewell(take tour: Tour, verdict: Str) {
+  wheels = if verdict == "" { " The wheels keep turning." } else { "" }
+  expect tour.respond("quit") == Reply { text: "You pack up your meter.{wheels}", ends_game: true }
+}
+
 test "a closed case can't be played on" {
   var tour = waiting_tour()
   line = each(
@@ -33,15 +39,8 @@ test "score, help and quit still work between cases" {
   expect say(edit tour, "score") == "Case 6, easy: PROVED, 70\nTour total: 70"
   expect say(edit tour, each("help", "?")).contains("type\nnext to go on")
   expect tour.respond(" ") is none
-  expect tour.respond("quit")?.ends_game == true
+  expect_farewell(tour, "PROVED")
   expect tour.closing() == "Case 6, easy: PROVED, 70\nTour total: 70\nRank: Apprentice"
-}
-
-test "quitting doesn't say that stopped wheels keep turning" {
-  var tour = Tour.new(6)
-  _ = say(edit tour, "read 5 7 8")
-  expect say(edit tour, "accuse E all").contains("The wheels slow, and stop.")
-  expect tour.respond("quit")?.text == "You pack up your meter."
 }
 
 test "a case can't be skipped, even by an accusation that's refused" {
@@ -108,12 +107,6 @@ fn line_for(move: Move, mystery: Mystery) -> Text {
 fn printed_score(text: Str) -> Int {
   (_, some(score)) = text.cut_text("\nScore: ") else panic("there's a scorecard")
   score.cut(',').0.to_int() else panic("it's a number")
-}
-
-// A player who left now would only hear of the wheels if the case had no verdict yet.
-fn expect_farewell(take tour: Tour, verdict: Str) {
-  wheels = if verdict == "" { " The wheels keep turning." } else { "" }
-  expect tour.respond("quit") == Reply { text: "You pack up your meter.{wheels}", ends_game: true }
 }
 
 test "a tour is three cases as they'd go alone, and its total is their printed scores" (
