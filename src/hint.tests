@@ -1,34 +1,121 @@
-import random { Rng }
+import random
 import ./blueprint { Level }
-import ./detective
 import ./evidence
 import ./game { Game }
 import ./layout { Belt }
-import ./model { could_be_plugged, find_power }
 import ./mystery { Mystery }
-import ./player { draw_argument }
+import ./player { draw_argument, hints_win, late_game, new_game, say }
 import ./session
 
-// The player has read belts at random, until this many readings are left.
-fn late_game(mystery: Mystery, left: Int, edit rng: Rng) -> Game {
-  reachable = mystery.machine.layout.belts_where((_, belt) => not belt.is_caged)
-  var game = Game.new(mystery)
-  game.read(rng.sample(reachable, mystery.allowance - left))
-  game
-}
-
-// Types what the hints say, lucky or not, until they make an accusation or have nothing to suggest.
-fn hints_win(take game: Game) -> Bool {
+// Each turn takes a reading, clears a part or ends the game, so it can't go on for long.
+fn follow_hints_to_a_proof(edit game: Game) {
   for _ in 0..2 * game.notebook.layout.part_count() {
-    suggestions = hint(game.notebook).lines()[1..].map(line => "{line}")
-    if suggestions.is_empty() { return false }
-    for line in suggestions {
+    suggestion = say(edit game, "hint")
+    expect not suggestion.contains("luck")
+    for line in suggestion.lines()[1..] {
       reply = session.respond(edit game, line) else panic("the line isn't blank")
-      if reply.ends_game { return reply.text.contains("\nPROVED.") }
+      if reply.ends_game {
+        expect reply.text.contains("\nPROVED.")
+        return
+      }
     }
   }
 
   panic("the hints went round in circles")
+}
+
+test "a player who types just what the hints say always proves the case" (
+  level: Level,
+  number: u32,
+) {
+  set_time_limit(120s)
+  var game = Game.new(Mystery.new(level, number))
+  follow_hints_to_a_proof(edit game)
+}
+
+// Some of these belts are caged, and on the smaller levels some belts and parts don't exist.
+type BeltNumber = Int where 1 <= it <= 21
+type Move = read(BeltNumber) | boundary(Group) | look
+type Moves = List<Move> where it.size <= 12
+
+test "after any moves, a hint that promises a proof leads to one" (
+  level: Level,
+  number: u32,
+  moves: Moves,
+) {
+  set_time_limit(120s)
+  var game = Game.new(Mystery.new(level, number))
+  for move in moves {
+    line = match move {
+      :read(belt) => "read {belt}"
+      :boundary(group) => "boundary {letters(group)}"
+      :look => "map"
+    }
+
+    expect session.respond(edit game, line)?.ends_game == false
+  }
+
+  draw_argument(edit game)
+  given = say(edit game, "hint")
+  if not given.contains("luck") and given != "This case can't be proved now." {
+    follow_hints_to_a_proof(edit game)
+  }
+}
+
+test "a hint points out a boundary that's been paid for but not drawn" {
+  var game = new_game()
+  _ = say(edit game, "r 4 6")
+  expect say(edit game, "hint") == "Your readings show more than you've totaled. Try:\n  boundary D"
+  _ = say(edit game, "b d")
+  expect say(edit game, "hint") == "You have all that you need:\n  accuse D all"
+}
+
+test "a hint admits it when readings have been wasted" {
+  var game = new_game()
+  _ = say(edit game, "r 1 2 7 8 13 14")
+  _ = say(edit game, "b bcdghkl")
+  expect say(edit game, "hint").starts_with("My plan may take 5 readings, and you have 2.")
+  _ = say(edit game, "r 3 15")
+  _ = say(edit game, "b cdghk")
+  expect say(edit game, "hint") == "This case can't be proved now."
+}
+
+test "a hint doesn't throw away a win that's still sure" {
+  // That leaves B, E and F, and one reading. A caged belt drives B, and belt 7 goes from E to F.
+  var game = Game.new(Mystery.new(:easy, 21))
+  _ = say(edit game, "r 2 3 5 6 8 9")
+  _ = say(edit game, "b bef")
+  expect say(edit game, "hint").ends_with("\n  read 7")
+  follow_hints_to_a_proof(edit game)
+}
+
+fn hint_after(level: Level, number: u32, belts: Str, parts: Str) -> Text {
+  var game = Game.new(Mystery.new(level, number))
+  _ = say(edit game, "read {belts}")
+  _ = say(edit game, "boundary {parts}")
+  say(edit game, "hint")
+}
+
+test "a hint finds a last reading that's sure to win" {
+  (level, number, belts, parts, sure) = each(
+    (Level.normal, 1496, "2 4 6 7 9 10 11", "B C D", 5),
+    (Level.easy, 1354, "1 3 6 7 8 10", "F H I", 11),
+    (Level.hard, 56, "5 9 11 12 15 16 21", "E F", 8),
+
+    // These could only fail if a caged belt carried exactly the plug's power, or more.
+    (Level.easy, 356, "4 5 8 9 10 11", "A B C", 3),
+    (Level.normal, 486, "3 5 6 9 12 14 15", "I J", 7),
+  )
+  expect hint_after(level, u32(number), belts, parts)
+    == "One reading will settle it. Try:\n  read {sure}"
+}
+
+test "a hint says when the last reading needs luck, and when no luck could help" {
+  expect hint_after(:easy, 31, "2 3 5 8 9 10", "A B D E G")
+    == "Only luck can prove it now. Try:\n  read 7"
+  expect hint_after(:easy, 31, "2 3 5 7 8 9 10", "A B D E") == "This case can't be proved now."
+  expect hint_after(:hard, 28, "3 10 14 15 18 19 20 21", "A B E F")
+    == "This case can't be proved now."
 }
 
 // A player with no plan meters all that touches the suspects. The one thing that they know is that
@@ -91,111 +178,6 @@ test "late in a game, the hints win whenever metering every suspect would" {
     for _ in 0..40 {
       game = late_game(mystery, rng.between(1, 3), edit rng)
       if plodder_wins(game) { expect hints_win(game) }
-    }
-  }
-}
-
-// The rest is a model of the hints for a last reading. It goes through machines, a figure at a
-// time.
-
-fn plugs_that_fit(layout: Layout, readings: [Watts?]) -> List<Part> {
-  layout.parts().filter(part => could_be_plugged(layout, readings, part))
-}
-
-fn supposing(take readings: List<Watts?>, index: Int, watts: Watts) -> List<Watts?> {
-  readings[index] = watts
-  readings
-}
-
-// The power of one machine for each figure that the belt could show, with the plug in that part.
-fn machines_along(layout: Layout, readings: [Watts?], plug: Part, index: Int) -> List<List<Int>> {
-  first = find_power(layout, readings, plug) else panic("the plug fits the readings")
-
-  // A belt can only carry more than this round a loop of unread belts, which changes nothing.
-  limit = readings.sum(reading => Int(reading else 0)) + layout.losses.sum()
-  var machines: List<List<Int>> = [first]
-  for step in [-1, 1] {
-    var watts = first[index] + step
-    while 0 <= watts <= limit {
-      machines.push(find_power(layout, supposing(readings, index, watts), plug) else break)
-      watts += step
-    }
-  }
-
-  machines
-}
-
-// Whether some machine with this plug gives the readings, and its reachable belts prove its case.
-fn could_be_set(layout: Layout, readings: [Watts?], plug: Part) -> Bool {
-  cage = layout.belts.find_where(belt => belt.is_caged and belt.touches(plug)) else return true
-  machines_along(layout, readings, plug, cage).any(power => {
-    reachable = List.filled_by(power.size, index => {
-      if layout.can_reach(index) { Watts.of(power[index]) } else { none }
-    })
-
-    plugs_that_fit(layout, reachable) == [plug]
-  })
-}
-
-// Whether some possible figure on the belt would prove the case, and whether some wouldn't.
-fn outcomes(layout: Layout, readings: [Watts?], index: Int) -> (Bool, Bool) {
-  plugs = plugs_that_fit(layout, readings)
-  var could_win = false, could_lose = false
-  for plug in plugs {
-    // The part that drives a caged belt could always have supplied what the other end gives out.
-    if layout.belts.any(belt => belt.is_caged and belt.to == plug) { continue }
-    for power in machines_along(layout, readings, plug, index) {
-      later = supposing(readings, index, power[index])
-      if plugs.all(other => other == plug or not could_be_plugged(layout, later, other)) {
-        could_win = true
-      } else if not could_lose {
-        could_lose = could_be_set(layout, later, plug)
-      }
-    }
-  }
-
-  (could_win, could_lose)
-}
-
-fn model_hint(notebook: Notebook) -> Text {
-  var lucky: Int? = none
-  for index, belt in notebook.layout.belts {
-    if notebook.readings_left() == 0 or belt.is_caged or notebook.readings[index] is not none {
-      continue
-    }
-
-    (could_win, could_lose) = outcomes(notebook.layout, notebook.readings, index)
-    if not could_lose {
-      return "One reading will settle it. Try:\n  read {index + 1}"
-    }
-
-    if could_win and lucky is none { lucky = index }
-  }
-
-  match lucky {
-    some(index) => "Only luck can prove it now. Try:\n  read {index + 1}"
-    none => "This case can't be proved now."
-  }
-}
-
-test "with one reading left or none, a hint is sure if it can be, and else lucky if it can be" (
-  level: Level,
-  number: u32,
-) {
-  set_time_limit(120s)
-  mystery = Mystery.new(level, number)
-  layout = mystery.machine.layout
-  var rng = random.new(number)
-  for left in [1, 1, 1, 0] {
-    var game = late_game(mystery, left, edit rng)
-    draw_argument(edit game)
-    given = hint(game.notebook)
-    if plugs_that_fit(layout, game.notebook.readings).size == 1 {
-      expect given.starts_with("You have all")
-    } else if detective.readings_needed(layout, game.notebook.readings) <= left {
-      expect given.starts_with("You can still prove") and hints_win(game)
-    } else {
-      expect given == model_hint(game.notebook)
     }
   }
 }

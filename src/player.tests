@@ -1,8 +1,22 @@
 // What the tests of several modules do as a player.
+import random { Rng }
 import ./evidence
 import ./game { Game }
+import ./hint { hint }
+import ./mystery { Mystery }
 import ./session { Reply }
 import ./tour { Tour }
+
+// In this case the plug is in the Drum, belts 9 and 12 are caged, and there are 8 readings.
+pub fn new_game() -> Game { Game.new(Mystery.new(:normal, 7)) }
+
+// The player has read belts at random, until this many readings are left.
+pub fn late_game(mystery: Mystery, left: Int, edit rng: Rng) -> Game {
+  reachable = mystery.machine.layout.belts_where((_, belt) => not belt.is_caged)
+  var game = Game.new(mystery)
+  game.read(rng.sample(reachable, mystery.allowance - left))
+  game
+}
 
 pub trait Playable { reply_to(edit self, line: Str) -> Reply? }
 
@@ -29,4 +43,18 @@ pub fn draw_some_of_argument(edit game: Game, should_draw: fn() -> Bool) {
   for boundary in evidence.argument(game.notebook.layout, game.notebook.readings) {
     if should_draw() { game.draw(boundary) }
   }
+}
+
+// Types what the hints say, lucky or not, until they make an accusation or have nothing to suggest.
+pub fn hints_win(take game: Game) -> Bool {
+  for _ in 0..2 * game.notebook.layout.part_count() {
+    suggestions = hint(game.notebook).lines()[1..].map(line => "{line}")
+    if suggestions.is_empty() { return false }
+    for line in suggestions {
+      reply = session.respond(edit game, line) else panic("the line isn't blank")
+      if reply.ends_game { return reply.text.contains("\nPROVED.") }
+    }
+  }
+
+  panic("the hints went round in circles")
 }

@@ -1,10 +1,7 @@
 import random
 import ./blueprint { Level }
 import ./mystery { Mystery }
-import ./player { draw_argument, draw_some_of_argument, say }
-
-// In this case the plug is in the Drum, belts 9 and 12 are caged, and there are 8 readings.
-fn new_game() -> Game { Game.new(Mystery.new(:normal, 7)) }
+import ./player { draw_some_of_argument, new_game, say }
 
 table Slip   | line: Str              | answer: Str {
   gibberish  | "xyzzy"                | "That's not a command. Try: help"
@@ -133,117 +130,6 @@ test "play goes on once the meter is spent" {
   expect say(edit game, "r 10").starts_with("Your meter is spent.")
   expect say(edit game, "b d").ends_with("is left to accuse.")
   expect say(edit game, "help").contains("out + lost - in = 0")
-}
-
-// Each turn takes a reading, clears a part or ends the game, so it can't go on for long.
-fn follow_hints_to_a_proof(edit game: Game) {
-  for _ in 0..2 * game.notebook.layout.part_count() {
-    suggestion = say(edit game, "hint")
-    expect not suggestion.contains("luck")
-    for line in suggestion.lines()[1..] {
-      reply = respond(edit game, line) else panic("the line isn't blank")
-      if reply.ends_game {
-        expect reply.text.contains("\nPROVED.")
-        return
-      }
-    }
-  }
-
-  panic("the hints went round in circles")
-}
-
-test "a player who types just what the hints say always proves the case" (
-  level: Level,
-  number: u32,
-) {
-  set_time_limit(120s)
-  var game = Game.new(Mystery.new(level, number))
-  follow_hints_to_a_proof(edit game)
-}
-
-// Some of these belts are caged, and on the smaller levels some belts and parts don't exist.
-type BeltNumber = Int where 1 <= it <= 21
-type Move = read(BeltNumber) | boundary(Group) | look
-type Moves = List<Move> where it.size <= 12
-
-test "after any moves, a hint that promises a proof leads to one" (
-  level: Level,
-  number: u32,
-  moves: Moves,
-) {
-  set_time_limit(120s)
-  var game = Game.new(Mystery.new(level, number))
-  for move in moves {
-    line = match move {
-      :read(belt) => "read {belt}"
-      :boundary(group) => "boundary {letters(group)}"
-      :look => "map"
-    }
-
-    expect respond(edit game, line)?.ends_game == false
-  }
-
-  draw_argument(edit game)
-  given = say(edit game, "hint")
-  if not given.contains("luck") and given != "This case can't be proved now." {
-    follow_hints_to_a_proof(edit game)
-  }
-}
-
-test "a hint points out a boundary that's been paid for but not drawn" {
-  var game = new_game()
-  _ = say(edit game, "r 4 6")
-  expect say(edit game, "hint") == "Your readings show more than you've totaled. Try:\n  boundary D"
-  _ = say(edit game, "b d")
-  expect say(edit game, "hint") == "You have all that you need:\n  accuse D all"
-}
-
-test "a hint admits it when readings have been wasted" {
-  var game = new_game()
-  _ = say(edit game, "r 1 2 7 8 13 14")
-  _ = say(edit game, "b bcdghkl")
-  expect say(edit game, "hint").starts_with("My plan may take 5 readings, and you have 2.")
-  _ = say(edit game, "r 3 15")
-  _ = say(edit game, "b cdghk")
-  expect say(edit game, "hint") == "This case can't be proved now."
-}
-
-test "a hint doesn't throw away a win that's still sure" {
-  // That leaves B, E and F, and one reading. A caged belt drives B, and belt 7 goes from E to F.
-  var game = Game.new(Mystery.new(:easy, 21))
-  _ = say(edit game, "r 2 3 5 6 8 9")
-  _ = say(edit game, "b bef")
-  expect say(edit game, "hint").ends_with("\n  read 7")
-  follow_hints_to_a_proof(edit game)
-}
-
-fn hint_after(level: Level, number: u32, belts: Str, parts: Str) -> Text {
-  var game = Game.new(Mystery.new(level, number))
-  _ = say(edit game, "read {belts}")
-  _ = say(edit game, "boundary {parts}")
-  say(edit game, "hint")
-}
-
-test "a hint finds a last reading that's sure to win" {
-  (level, number, belts, parts, sure) = each(
-    (Level.normal, 1496, "2 4 6 7 9 10 11", "B C D", 5),
-    (Level.easy, 1354, "1 3 6 7 8 10", "F H I", 11),
-    (Level.hard, 56, "5 9 11 12 15 16 21", "E F", 8),
-
-    // These could only fail if a caged belt carried exactly the plug's power, or more.
-    (Level.easy, 356, "4 5 8 9 10 11", "A B C", 3),
-    (Level.normal, 486, "3 5 6 9 12 14 15", "I J", 7),
-  )
-  expect hint_after(level, u32(number), belts, parts)
-    == "One reading will settle it. Try:\n  read {sure}"
-}
-
-test "a hint says when the last reading needs luck, and when no luck could help" {
-  expect hint_after(:easy, 31, "2 3 5 8 9 10", "A B D E G")
-    == "Only luck can prove it now. Try:\n  read 7"
-  expect hint_after(:easy, 31, "2 3 5 7 8 9 10", "A B D E") == "This case can't be proved now."
-  expect hint_after(:hard, 28, "3 10 14 15 18 19 20 21", "A B E F")
-    == "This case can't be proved now."
 }
 
 test "a hint costs points, unless it's word for word one that was given before" {
