@@ -2,7 +2,7 @@
 // goes through machines, a figure at a time.
 import random
 import ./blueprint { Level }
-import ./hint { hint }
+import ./hint { Hint }
 import ./model { could_be_plugged, find_power }
 import ./mystery { Mystery }
 import ./notebook { Notebook }
@@ -67,7 +67,7 @@ fn outcomes(layout: Layout, readings: [Watts?], index: Int) -> (Bool, Bool) {
   (could_win, could_lose)
 }
 
-fn model_hint(notebook: Notebook) -> Text {
+fn model_hint(notebook: Notebook) -> Hint {
   var lucky: Int? = none
   for index, belt in notebook.layout.belts {
     if notebook.readings_left() == 0 or belt.is_caged or notebook.readings[index] is not none {
@@ -75,16 +75,13 @@ fn model_hint(notebook: Notebook) -> Text {
     }
 
     (could_win, could_lose) = outcomes(notebook.layout, notebook.readings, index)
-    if not could_lose {
-      return "One reading will settle it. Try:\n  read {index + 1}"
-    }
-
+    if not could_lose { return :sure_reading(index) }
     if could_win and lucky is none { lucky = index }
   }
 
   match lucky {
-    some(index) => "Only luck can prove it now. Try:\n  read {index + 1}"
-    none => "This case can't be proved now."
+    some(index) => :lucky_reading(index)
+    none => :lost
   }
 }
 
@@ -99,11 +96,11 @@ test "with one reading left or none, a hint is sure if it can be, and else lucky
   for left in [1, 1, 1, 0] {
     var game = late_game(mystery, left, edit rng)
     draw_argument(edit game)
-    given = hint(game.notebook)
+    given = hint.choose(game.notebook)
     if plugs_that_fit(layout, game.notebook.readings).size == 1 {
-      expect given.starts_with("You have all")
+      expect given is :accuse(_)
     } else if detective.readings_needed(layout, game.notebook.readings) <= left {
-      expect given.starts_with("You can still prove") and hints_win(game)
+      expect given is :follow_plan(_, _) and hints_win(game)
     } else {
       expect given == model_hint(game.notebook)
     }

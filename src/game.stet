@@ -6,7 +6,7 @@ import ./evidence {
   convicts, fewest_to_convict, is_cleared, is_enough, is_selection, only, suspects,
 }
 import ./group { Group }
-import ./hint { hint }
+import ./hint
 import ./layout { Part, Watts }
 import ./ledger { agrees }
 import ./mystery { Mystery }
@@ -123,7 +123,10 @@ pub fn Game.take_hint(edit self) -> Text {
   claim @notebook == Notebook { ..old @notebook, hints: @notebook.hints }
   claim @notebook.hints == if given.has(result) { given } else { given + [result] }
 
-  text = hint(@notebook)
+  // The player is told the hint that was chosen, in its own words.
+  claim result == hint.choose(old @notebook).wording()
+
+  text = hint.choose(@notebook).wording()
   @notebook.hints.push_unique(text)
   text
 }

@@ -1,13 +1,32 @@
 // Suggests a next move, from the notebook alone.
 import ./detective { Lead, best_lead, is_fair }
 import ./evidence { argument, exposes, own_belts_convict }
-import ./forecast { Chance, always_wins, best_chance, never_wins }
+import ./forecast { always_wins, best_chance, never_wins }
 import ./group { Group }
 import ./layout { Layout, Part, Watts, max_belts }
 import ./ledger { Readings, agrees, can_still_read, could_be_caught, could_follow, is_overdrawn }
 import ./machine { Machine }
 import ./notebook { Notebook }
 import ./sheet { letters, numbers }
+
+pub type Hint =
+  // These are tried first, in this order.
+  | draw(boundary: Group)
+  | accuse(suspects: Group)
+  | follow_plan(step: Step, worst_case: Int)
+  // The plan doesn't fit, and there are two or more readings left.
+  | check_each(step: Step)
+  | gamble(step: Step, worst_case: Int, left: Int)
+  | no_sure_way
+  // The plan doesn't fit, and there's one reading left or none.
+  | sure_reading(index: BeltIndex)
+  | lucky_reading(index: BeltIndex)
+  | lost
+
+// A boundary to draw, and the belts to read for it.
+pub data Step { boundary: Group, belts: List<Int> } where every index in belts { index < max_belts }
+
+pub type BeltIndex = Int where 0 <= it < max_belts
 
 // The notebook comes from a case that could have been set.
 pub spec fn is_in_play(notebook: Notebook) -> Bool {
@@ -28,89 +47,91 @@ pub spec fn is_lost(notebook: Notebook) -> Bool {
     }
 }
 
-// Each command that it suggests is on an indented line of its own.
-pub fn hint(notebook: Notebook) -> Text {
+pub fn choose(notebook: Notebook) -> Hint {
   proved require is_in_play(notebook)
 
   // It never gives up on a case that could still be proved.
-  claim if result == "This case can't be proved now." { is_lost(notebook) }
+  claim if result is :lost { is_lost(notebook) }
 
-  // A last reading that it says will settle the case can be taken, and proves it.
-  claim if result.starts_with("One reading will settle it.") {
-    notebook.readings_left() == 1 and any index in 0..notebook.layout.belts.size {
-      result == "One reading will settle it. Try:\n  read {index + 1}"
-        and notebook.layout.can_reach(index)
-        and notebook.readings[index] is none
-        and always_wins(notebook.layout, notebook.readings, index)
-    }
+  // A last reading that it calls sure can be taken, and proves the case.
+  claim if result is :sure_reading(index) {
+    notebook.readings_left() == 1
+      and notebook.layout.can_reach(index)
+      and notebook.readings[index] is none
+      and always_wins(notebook.layout, notebook.readings, index)
   }
 
   suspects = notebook.suspects()
   boundaries = argument(notebook.layout, notebook.readings)
   if boundaries.first_where(boundary => not boundary.contains(suspects)) is some(boundary) {
-    return "Your readings show more than you've totaled. Try:\n  boundary {letters(boundary)}"
+    return :draw(boundary)
   }
 
-  lead = best_lead(notebook.layout, notebook.readings)
-    else return "You have all that you need:\n  accuse {letters(suspects)} all"
-
+  lead = best_lead(notebook.layout, notebook.readings) else return :accuse(suspects)
   left = notebook.readings_left()
-  if lead.worst_case > left {
-    return if left <= 1 { hint_at_last(notebook) } else { hint_when_short(notebook, lead) }
-  }
-
-  needed = lead.worst_case.with_noun("more reading", "more readings")
-  "You can still prove it in {needed} at most. Try:\n{steps(lead.boundary, lead.belts)}"
+  if lead.worst_case <= left { return :follow_plan(first_step(lead), lead.worst_case) }
+  if left <= 1 { choose_at_last(notebook) } else { choose_when_short(notebook, lead) }
 }
 
 // The detective's plan doesn't fit, and there's one reading left or none.
-fn hint_at_last(notebook: Notebook) -> Text {
-  chance: Chance = if notebook.readings_left() > 0 {
-    best_chance(notebook.layout, notebook.readings)
-  } else {
-    :hopeless
-  }
-
-  match chance {
-    :sure(index) => "One reading will settle it. Try:\n  read {index + 1}"
-    :lucky(index) => "Only luck can prove it now. Try:\n  read {index + 1}"
-    :hopeless => "This case can't be proved now."
+fn choose_at_last(notebook: Notebook) -> Hint {
+  if notebook.readings_left() <= 0 { return :lost }
+  match best_chance(notebook.layout, notebook.readings) {
+    :sure(index) => :sure_reading(index)
+    :lucky(index) => :lucky_reading(index)
+    :hopeless => :lost
   }
 }
 
 // The detective's plan doesn't fit, and its first step may be worth nothing by itself. So that's
 // only taken if it leaves enough readings to check some suspect.
-fn hint_when_short(notebook: Notebook, lead: Lead) -> Text {
+fn choose_when_short(notebook: Notebook, lead: Lead) -> Hint {
   proved require is_in_play(notebook)
-
-  // None of these can be taken for the hint that promises a win from the last reading.
-  claim not result.starts_with("One reading will settle it.")
 
   left = notebook.readings_left()
   checks = spot_checks(notebook.layout, notebook.readings)
   cheapest = checks.min_by(check => check.belts.size) else panic("the cheat can always be caught")
-  if cheapest.belts.size > left {
-    return "I see no sure way with so few readings. You may need luck, or a fresh start."
-  }
+  if cheapest.belts.size > left { return :no_sure_way }
 
-  first_check = steps(Group.of([cheapest.suspect]), cheapest.belts)
-  if Set.of(checks.flat_map(check => check.belts)).size <= left {
-    return "You still have enough readings to check each suspect in turn. Try:\n{first_check}"
-  }
+  first_check = Step { boundary: Group.of([cheapest.suspect]), belts: cheapest.belts }
+  if Set.of(checks.flat_map(check => check.belts)).size <= left { return :check_each(first_check) }
 
-  outlook = "My plan may take {lead.worst_case} readings, and you have {left}. With luck:"
-  if checks.any(check => Set.of(lead.belts).union(Set.of(check.belts)).size <= left) {
-    "{outlook}\n{steps(lead.boundary, lead.belts)}"
+  leaves_a_check = checks.any(check => Set.of(lead.belts).union(Set.of(check.belts)).size <= left)
+  :gamble(if leaves_a_check { first_step(lead) } else { first_check }, lead.worst_case, left)
+}
+
+fn first_step(lead: Lead) -> Step { Step { boundary: lead.boundary, belts: lead.belts } }
+
+// What the player is told. Each command that it suggests is on an indented line of its own.
+pub fn Hint.wording(self) -> Text {
+  // These words mean just the kinds of hint that `choose` makes its promises about.
+  claim (result == "This case can't be proved now.") == (self is :lost)
+  claim if self is :sure_reading(index) {
+    result == "One reading will settle it. Try:\n  read {index + 1}"
   } else {
-    "{outlook}\n{first_check}"
+    not result.starts_with("One reading will settle it.")
+  }
+
+  match self {
+    :draw(boundary) =>
+      "Your readings show more than you've totaled. Try:\n  boundary {letters(boundary)}"
+    :accuse(suspects) => "You have all that you need:\n  accuse {letters(suspects)} all"
+    :follow_plan(step, worst_case) => {
+      needed = worst_case.with_noun("more reading", "more readings")
+      "You can still prove it in {needed} at most. Try:\n{step.commands()}"
+    }
+    :check_each(step) =>
+      "You still have enough readings to check each suspect in turn. Try:\n{step.commands()}"
+    :gamble(step, worst_case, left) =>
+      "My plan may take {worst_case} readings, and you have {left}. With luck:\n{step.commands()}"
+    :no_sure_way => "I see no sure way with so few readings. You may need luck, or a fresh start."
+    :sure_reading(index) => "One reading will settle it. Try:\n  read {index + 1}"
+    :lucky_reading(index) => "Only luck can prove it now. Try:\n  read {index + 1}"
+    :lost => "This case can't be proved now."
   }
 }
 
-fn steps(boundary: Group, belts: [Int]) -> Text {
-  require every index in belts { index < max_belts }
-
-  "  boundary {letters(boundary)}\n  read {numbers(belts)}"
-}
+fn Step.commands(self) -> Text { "  boundary {letters(@boundary)}\n  read {numbers(@belts)}" }
 
 // If the suspect is the cheat, reading these belts proves it.
 data SpotCheck { suspect: Part, belts: List<Int> }

@@ -4,14 +4,33 @@ import ./evidence
 import ./game { Game }
 import ./layout { Belt }
 import ./mystery { Mystery }
-import ./player { draw_argument, hints_win, late_game, new_game, say }
+import ./player { draw_argument, hints_win, late_game, new_game, promises_a_proof, say }
 import ./session
+
+test "each kind of hint has its own words" {
+  step = Step { boundary: Group.of([0, 2]), belts: [3, 4] }
+  commands = "\n  boundary A C\n  read 4 5"
+  expect Hint.draw(step.boundary).wording()
+    == "Your readings show more than you've totaled. Try:\n  boundary A C"
+  expect Hint.accuse(Group.of([3])).wording() == "You have all that you need:\n  accuse D all"
+  expect Hint.follow_plan(step, 3).wording()
+    == "You can still prove it in 3 more readings at most. Try:{commands}"
+  expect Hint.check_each(step).wording()
+    == "You still have enough readings to check each suspect in turn. Try:{commands}"
+  expect Hint.gamble(step, 3, 2).wording()
+    == "My plan may take 3 readings, and you have 2. With luck:{commands}"
+  expect Hint.no_sure_way.wording()
+    == "I see no sure way with so few readings. You may need luck, or a fresh start."
+  expect Hint.sure_reading(4).wording() == "One reading will settle it. Try:\n  read 5"
+  expect Hint.lucky_reading(4).wording() == "Only luck can prove it now. Try:\n  read 5"
+  expect Hint.lost.wording() == "This case can't be proved now."
+}
 
 // Each turn takes a reading, clears a part or ends the game, so it can't go on for long.
 fn follow_hints_to_a_proof(edit game: Game) {
   for _ in 0..2 * game.notebook.layout.part_count() {
     suggestion = say(edit game, "hint")
-    expect not suggestion.contains("luck")
+    expect promises_a_proof(choose(game.notebook))
     for line in suggestion.lines()[1..] {
       reply = session.respond(edit game, line) else panic("the line isn't blank")
       if reply.ends_game {
@@ -56,10 +75,9 @@ test "after any moves, a hint that promises a proof leads to one" (
   }
 
   draw_argument(edit game)
-  given = say(edit game, "hint")
-  if not given.contains("luck") and given != "This case can't be proved now." {
-    follow_hints_to_a_proof(edit game)
-  }
+  given = choose(game.notebook)
+  expect say(edit game, "hint") == given.wording()
+  if promises_a_proof(given) { follow_hints_to_a_proof(edit game) }
 }
 
 test "a hint points out a boundary that's been paid for but not drawn" {
@@ -143,8 +161,9 @@ test "when the plan doesn't fit, a hint's gamble leaves enough to check a suspec
       var game = late_game(mystery, rng.between(1, 3), edit rng)
       suspects = evidence.suspects(layout, game.notebook.readings)
       draw_argument(edit game)
-      (_, some(gamble)) = hint(game.notebook).cut_text("With luck:") else continue
-      for line in gamble.lines() { _ = session.respond(edit game, line) }
+      given = choose(game.notebook)
+      if given is not :gamble(_, _, _) { continue }
+      for line in given.wording().lines()[1..] { _ = session.respond(edit game, line) }
       gambles += 1
 
       expect suspects.any(part => {
@@ -165,7 +184,7 @@ test "a hint sees no sure way if two readings can't check any suspect" {
   belts = [(0, 1), (1, 2), (2, 3), (3, 0), (0, 2), (1, 3)].map(((from, to)) => Belt { from, to })
   layout = Layout { columns: 2, losses: [1, 2, 3, 4], belts }
   notebook = Notebook { layout, allowance: 2, readings: List.filled(belts.size, none) }
-  expect hint(notebook).starts_with("I see no sure way")
+  expect choose(notebook) == :no_sure_way
 }
 
 // Only about one such game in a thousand is hard to get right, so it takes many.

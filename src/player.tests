@@ -2,7 +2,7 @@
 import random { Rng }
 import ./evidence
 import ./game { Game }
-import ./hint { hint }
+import ./hint { Hint }
 import ./mystery { Mystery }
 import ./session { Reply }
 import ./tour { Tour }
@@ -45,10 +45,17 @@ pub fn draw_some_of_argument(edit game: Game, should_draw: fn() -> Bool) {
   }
 }
 
+pub fn promises_a_proof(given: Hint) -> Bool {
+  match given {
+    :draw(_) | :accuse(_) | :follow_plan(_, _) | :check_each(_) | :sure_reading(_) => true
+    :gamble(_, _, _) | :no_sure_way | :lucky_reading(_) | :lost => false
+  }
+}
+
 // Types what the hints say, lucky or not, until they make an accusation or have nothing to suggest.
 pub fn hints_win(take game: Game) -> Bool {
   for _ in 0..2 * game.notebook.layout.part_count() {
-    suggestions = hint(game.notebook).lines()[1..].map(line => "{line}")
+    suggestions = hint.choose(game.notebook).wording().lines()[1..].map(line => "{line}")
     if suggestions.is_empty() { return false }
     for line in suggestions {
       reply = session.respond(edit game, line) else panic("the line isn't blank")
