@@ -6,7 +6,7 @@ import ./hint { Hint }
 import ./model { could_be_plugged, find_power }
 import ./mystery { Mystery }
 import ./notebook { Notebook }
-import ./player { draw_argument, hints_win, late_game }
+import ./player { draw_argument, follow_hints, late_game }
 
 fn plugs_that_fit(layout: Layout, readings: [Watts?]) -> List<Part> {
   layout.parts().filter(part => could_be_plugged(layout, readings, part))
@@ -100,7 +100,7 @@ test "with one reading left or none, a hint is sure if it can be, and else lucky
     if plugs_that_fit(layout, game.notebook.readings).size == 1 {
       expect given is :accuse(_)
     } else if detective.readings_needed(layout, game.notebook.readings) <= left {
-      expect given is :follow_plan(_, _) and hints_win(game)
+      expect given is :follow_plan(_, _) and follow_hints(game) == :sure_win
     } else {
       expect given == model_hint(game.notebook)
     }

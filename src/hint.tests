@@ -4,7 +4,7 @@ import ./evidence
 import ./game { Game }
 import ./layout { Belt }
 import ./mystery { Mystery }
-import ./player { draw_argument, hints_win, late_game, new_game, promises_a_proof, say }
+import ./player { draw_argument, follow_hints, late_game, new_game, promises_a_proof, say }
 import ./session
 
 test "each kind of hint has its own words" {
@@ -26,30 +26,12 @@ test "each kind of hint has its own words" {
   expect Hint.lost.wording() == "This case can't be proved now."
 }
 
-// Each turn takes a reading, clears a part or ends the game, so it can't go on for long.
-fn follow_hints_to_a_proof(edit game: Game) {
-  for _ in 0..2 * game.notebook.layout.part_count() {
-    suggestion = say(edit game, "hint")
-    expect promises_a_proof(choose(game.notebook))
-    for line in suggestion.lines()[1..] {
-      reply = session.respond(edit game, line) else panic("the line isn't blank")
-      if reply.ends_game {
-        expect reply.text.contains("\nPROVED.")
-        return
-      }
-    }
-  }
-
-  panic("the hints went round in circles")
-}
-
 test "a player who types just what the hints say always proves the case" (
   level: Level,
   number: u32,
 ) {
   set_time_limit(120s)
-  var game = Game.new(Mystery.new(level, number))
-  follow_hints_to_a_proof(edit game)
+  expect follow_hints(Game.new(Mystery.new(level, number))) == :sure_win
 }
 
 // Some of these belts are caged, and on the smaller levels some belts and parts don't exist.
@@ -77,7 +59,7 @@ test "after any moves, a hint that promises a proof leads to one" (
   draw_argument(edit game)
   given = choose(game.notebook)
   expect say(edit game, "hint") == given.wording()
-  if promises_a_proof(given) { follow_hints_to_a_proof(edit game) }
+  if promises_a_proof(given) { expect follow_hints(game) == :sure_win }
 }
 
 test "a hint points out a boundary that's been paid for but not drawn" {
@@ -104,7 +86,7 @@ test "a hint doesn't throw away a win that's still sure" {
   _ = say(edit game, "r 2 3 5 6 8 9")
   _ = say(edit game, "b bef")
   expect say(edit game, "hint").ends_with("\n  read 7")
-  follow_hints_to_a_proof(edit game)
+  expect follow_hints(game) == :sure_win
 }
 
 fn hint_after(level: Level, number: u32, belts: Str, parts: Str) -> Text {
@@ -196,7 +178,7 @@ test "late in a game, the hints win whenever metering every suspect would" {
     var rng = random.new(number)
     for _ in 0..40 {
       game = late_game(mystery, rng.between(1, 3), edit rng)
-      if plodder_wins(game) { expect hints_win(game) }
+      if plodder_wins(game) { expect follow_hints(game) != :no_win }
     }
   }
 }

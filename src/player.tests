@@ -28,11 +28,13 @@ pub Tour is Playable {
   fn reply_to(edit self, line: Str) -> Reply? { @respond(line) }
 }
 
-// Types a line that mustn't end play, and whose reply has to fit a terminal.
+fn fits_a_terminal(text: Str) -> Bool { text.lines().all(line => line.size < 80) }
+
+// Types a line that mustn't end play.
 pub fn say<T: Playable>(edit played: T, line: Str) -> Text {
   reply = played.reply_to(line) else panic("the line isn't blank")
   expect not reply.ends_game
-  expect reply.text.lines().all(printed => printed.size < 80)
+  expect fits_a_terminal(reply.text)
   reply.text
 }
 
@@ -52,14 +54,26 @@ pub fn promises_a_proof(given: Hint) -> Bool {
   }
 }
 
-// Types what the hints say, lucky or not, until they make an accusation or have nothing to suggest.
-pub fn hints_win(take game: Game) -> Bool {
+// A win is sure if every hint on the way promised it.
+pub type Outcome = sure_win | lucky_win | no_win
+
+// Types what the hints say, until they make an accusation or have nothing to suggest. Each turn
+// takes a reading, clears a part or ends the game, so it can't go on for long.
+pub fn follow_hints(take game: Game) -> Outcome {
+  var win = Outcome.sure_win
   for _ in 0..2 * game.notebook.layout.part_count() {
-    suggestions = hint.choose(game.notebook).wording().lines()[1..].map(line => "{line}")
-    if suggestions.is_empty() { return false }
+    given = hint.choose(game.notebook)
+    if not promises_a_proof(given) { win = :lucky_win }
+    wording = given.wording()
+    expect fits_a_terminal(wording)
+
+    suggestions = wording.lines()[1..]
+    if suggestions.is_empty() { return :no_win }
     for line in suggestions {
       reply = session.respond(edit game, line) else panic("the line isn't blank")
-      if reply.ends_game { return reply.text.contains("\nPROVED.") }
+      if reply.ends_game {
+        return if reply.text.contains("\nPROVED.") { win } else { :no_win }
+      }
     }
   }
 
