@@ -18,9 +18,7 @@ pub fn announce(ruling: Ruling, readings_taken: Int) -> Text {
   var paragraphs: List<Text> = ["You accuse the {name(ruling.accused)}, citing {citing}."]
   if ruling.verdict is :proved {
     for boundary in argument(machine.layout, ruling.evidence) {
-      paragraphs.push(write_up(machine.layout, ruling.evidence, boundary, Group.of([
-        ruling.accused,
-      ])))
+      paragraphs.push(write_up(machine.layout, ruling.evidence, boundary))
     }
   }
 

@@ -12,7 +12,7 @@ import ./layout { Layout, Part, letter, max_belts }
 import ./mystery { Mystery }
 import ./notebook { Notebook }
 import ./score
-import ./sheet { belt_label, letters, write_up }
+import ./sheet { belt_label, letters, write_up, write_up_among }
 
 // `ruling` is the one that the text announces, if the line was an accusation.
 pub data Reply { text: Text, ends_game: Bool = false, ruling: Ruling? = none }
@@ -62,7 +62,7 @@ pub fn opening(notebook: Notebook) -> Text {
 
     {commands}
 
-    {status(notebook)}
+    {status(notebook, notebook.suspects())}
     """
 }
 
@@ -185,7 +185,7 @@ fn obey(edit game: Game, typed: Command) -> Reply {
     :boundary(group) => Reply { text: draw_boundary(edit game, group) }
     :accuse(part, citation) => accuse(game, part, citation)
     :rehearse(part, citation) => Reply { text: rehearse(edit game, part, citation) }
-    :map => Reply { text: "{draw_notebook(game.notebook)}\n{status(game.notebook)}" }
+    :map => Reply { text: map(game.notebook) }
     :notes => Reply { text: notes(game.notebook) }
     :score => Reply { text: score.prospects(game.notebook) }
     :hint => Reply { text: game.take_hint() }
@@ -212,14 +212,13 @@ fn report_readings(before: Notebook, after: Notebook, belts: [Int]) -> Text {
     reading_line(after, index) + if before.readings[index] is none { "" } else { " (already read)" }
   })
 
-  suspects = after.suspects()
   for boundary in after.boundaries {
     if after.finding(boundary) != before.finding(boundary) {
-      lines.push(write_up(after.layout, after.readings, boundary, suspects))
+      lines.push(write_up(after.layout, after.readings, boundary))
     }
   }
 
-  lines.push(status_with(after, suspects))
+  lines.push(status(after, after.suspects()))
   lines.join("\n")
 }
 
@@ -227,7 +226,8 @@ fn draw_boundary(edit game: Game, group: Group) -> Text {
   game.draw(group)
   notebook = game.notebook
   suspects = notebook.suspects()
-  "{write_up(notebook.layout, notebook.readings, group, suspects)}\n{status_with(notebook, suspects)}"
+  books = write_up_among(notebook.layout, notebook.readings, group, suspects)
+  "{books}\n{status(notebook, suspects)}"
 }
 
 fn accuse(game: Game, part: Part, citation: Citation) -> Reply {
@@ -253,6 +253,10 @@ fn belts_cited(notebook: Notebook, citation: Citation) -> List<Int> {
   }
 }
 
+fn map(notebook: Notebook) -> Text {
+  "{draw_notebook(notebook)}\n{status(notebook, notebook.suspects())}"
+}
+
 fn notes(notebook: Notebook) -> Text {
   var lines = notebook.belts_read().map(index => reading_line(notebook, index))
   for boundary in notebook.boundaries {
@@ -265,7 +269,7 @@ fn notes(notebook: Notebook) -> Text {
     lines.push("Boundary around {letters(boundary)}: {finding}")
   }
 
-  lines.push(status(notebook))
+  lines.push(status(notebook, notebook.suspects()))
   lines.join("\n")
 }
 
@@ -276,10 +280,9 @@ fn reading_line(notebook: Notebook, index: Int) -> Text {
   "Meter on {belt_label(notebook.layout, index)}: {watts} W"
 }
 
-fn status(notebook: Notebook) -> Text { status_with(notebook, notebook.suspects()) }
-
-// Finding the suspects totals every boundary, so a reply that has them already passes them in.
-fn status_with(notebook: Notebook, suspects: Group) -> Text {
+// It's given the suspects because finding them totals every boundary, and the reply to a boundary
+// has done that already.
+fn status(notebook: Notebook, suspects: Group) -> Text {
   left = "Readings left: {notebook.readings_left()} of {notebook.allowance}."
   if suspects.size() == 1 { return "{left} Only {letters(suspects)} is left to accuse." }
   "{left} Suspects: {letters(suspects)}"
