@@ -4,6 +4,7 @@ import io
 import ./blueprint { Level }
 import ./game { Game }
 import ./mystery { Mystery }
+import ./report
 import ./session
 import ./tour { Tour }
 
@@ -22,8 +23,8 @@ const highest_random_case = 99_999
 // Plays until the accusation, `quit` or the end of the input.
 fn play(level: Level, number: u32) {
   var game = Game.new(Mystery.new(level, number))
-  Console.print("{session.heading(level, number)}\n")
-  Console.print("{session.opening(game.notebook)}\n")
+  Console.print("{report.heading(level, number)}\n")
+  Console.print("{report.opening(game.notebook)}\n")
 
   var input = io.stdin()
   while input.read_line() is some(line) {

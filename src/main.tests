@@ -72,7 +72,7 @@ test "nothing is printed but the case's number, the opening and the replies" (
   lines = ["help", "read 1", "", "b a", "xyzzy", "accuse a 2", "map", "notes", "quit"]
   var game = Game.new(Mystery.new(level, number))
   var expected = "FIND THE HIDDEN PLUG: case {number}, {level.name}\n\n"
-  expected += "{session.opening(game.notebook)}\n\n"
+  expected += "{report.opening(game.notebook)}\n\n"
   for line in lines {
     if session.respond(edit game, line) is some(reply) { expected += "{reply.text}\n\n" }
   }

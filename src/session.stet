@@ -1,70 +1,20 @@
 // Answers the player's lines, one at a time.
 part proofs/session
 
-import printf
-import ./blueprint { Level }
-import ./command { Citation, Command, Mistake }
-import ./drawing { draw_notebook }
+import ./command { Citation, Command }
 import ./ending
-import ./game { Game, Refusal, Ruling, is_within_rules }
+import ./explain { explain_mistake, explain_refusal }
+import ./game { Game, Ruling, is_within_rules }
 import ./group { Group }
-import ./layout { Layout, Part, letter, max_belts }
+import ./help
+import ./layout { Part }
 import ./mystery { Mystery }
 import ./notebook { Notebook }
+import ./report
 import ./score
-import ./sheet { belt_label, letters, write_up, write_up_among }
 
 // `ruling` is the one that the text announces, if the line was an accusation.
 pub data Reply { text: Text, ends_game: Bool = false, ruling: Ruling? = none }
-
-const commands = """
-  read 3 7         meter these belts, for one reading each
-  boundary A B E   total the power around these parts, for free
-  accuse E 3 7     name the cheat and cite your readings (or: accuse E all)
-  rehearse E 3 7   try out an accusation, once a case, and play on
-  map, notes       look at the machine, or at your readings and boundaries
-  score            see your points: spare readings add, and hints take away
-  hint, help, quit
-  """
-
-const advice = """
-  Belts carry power the way that they point, and never backward. An honest part
-  gives out exactly what it takes in, less its posted loss. So does a group of
-  honest parts, and only the belts that cross its boundary matter:
-
-    out + lost - in = 0
-
-  If that comes to more than 0, the plug is inside. Look for a boundary that few
-  belts cross, read them, and then split whichever side holds the plug. You can
-  draw a boundary first, to see which belts it needs.
-
-  You get one accusation. It's proved only if the readings that you cite clear
-  every other part. You always start with enough readings to do that.
-  """
-
-const shortcuts = "For short, type r, b, m or n, and run letters together: b abe"
-
-pub fn heading(level: Level, number: u32) -> Text {
-  "FIND THE HIDDEN PLUG: case {number}, {level.name}"
-}
-
-pub fn opening(notebook: Notebook) -> Text {
-  claim never panics
-  claim terminates
-
-  """
-    "It runs forever," says the inventor, "on nothing at all!" Yet by the posted
-    figures it loses {notebook.layout.losses.sum()} W. One part is wired to the wall, and every other passes
-    on what it receives, less its loss. Your meter is good for {notebook.allowance} readings, and
-    can't reach a caged belt. Find the cheat, and prove it.
-
-    {draw_notebook(notebook)}
-
-    {commands}
-
-    {status(notebook, notebook.suspects())}
-    """
-}
 
 // Returns none for a blank line.
 pub fn respond(edit game: Game, line: Str) -> Reply? {
@@ -185,16 +135,14 @@ fn obey(edit game: Game, typed: Command) -> Reply {
     :boundary(group) => Reply { text: draw_boundary(edit game, group) }
     :accuse(part, citation) => accuse(game, part, citation)
     :rehearse(part, citation) => Reply { text: rehearse(edit game, part, citation) }
-    :map => Reply { text: map(game.notebook) }
-    :notes => Reply { text: notes(game.notebook) }
+    :map => Reply { text: report.map(game.notebook) }
+    :notes => Reply { text: report.notes(game.notebook) }
     :score => Reply { text: score.prospects(game.notebook) }
     :hint => Reply { text: game.take_hint() }
-    :help => Reply { text: help() }
+    :help => Reply { text: help.for_a_case() }
     :quit => farewell()
   }
 }
-
-pub fn help() -> Text { "{commands}\n\n{advice}\n\n{score.rules()}\n\n{shortcuts}" }
 
 pub fn farewell() -> Reply {
   Reply { text: "You pack up your meter. The wheels keep turning.", ends_game: true }
@@ -203,31 +151,12 @@ pub fn farewell() -> Reply {
 fn read(edit game: Game, belts: [Int]) -> Text {
   before = game.notebook
   game.read(belts)
-  report_readings(before, game.notebook, belts)
-}
-
-// Also writes up each boundary that the new readings decide.
-fn report_readings(before: Notebook, after: Notebook, belts: [Int]) -> Text {
-  var lines = belts.map(index => {
-    reading_line(after, index) + if before.readings[index] is none { "" } else { " (already read)" }
-  })
-
-  for boundary in after.boundaries {
-    if after.finding(boundary) != before.finding(boundary) {
-      lines.push(write_up(after.layout, after.readings, boundary))
-    }
-  }
-
-  lines.push(status(after, after.suspects()))
-  lines.join("\n")
+  report.new_readings(before, game.notebook, belts)
 }
 
 fn draw_boundary(edit game: Game, group: Group) -> Text {
   game.draw(group)
-  notebook = game.notebook
-  suspects = notebook.suspects()
-  books = write_up_among(notebook.layout, notebook.readings, group, suspects)
-  "{books}\n{status(notebook, suspects)}"
+  report.new_boundary(game.notebook, group)
 }
 
 fn accuse(game: Game, part: Part, citation: Citation) -> Reply {
@@ -237,80 +166,12 @@ fn accuse(game: Game, part: Part, citation: Citation) -> Reply {
 
 fn rehearse(edit game: Game, part: Part, citation: Citation) -> Text {
   verdict = game.rehearse(part, belts_cited(game.notebook, citation))
-  caveat = if verdict is :not_proved {
-    " That doesn't mean that you have the right part."
-  } else {
-    ""
-  }
-
-  "Rehearsal: {ending.label(verdict)}.{caveat}"
+  report.rehearsal(verdict)
 }
 
 fn belts_cited(notebook: Notebook, citation: Citation) -> List<Int> {
   match citation {
     :every_reading => notebook.belts_read()
     :belts(belts) => belts
-  }
-}
-
-fn map(notebook: Notebook) -> Text {
-  "{draw_notebook(notebook)}\n{status(notebook, notebook.suspects())}"
-}
-
-fn notes(notebook: Notebook) -> Text {
-  var lines = notebook.belts_read().map(index => reading_line(notebook, index))
-  for boundary in notebook.boundaries {
-    finding = match notebook.finding(boundary) {
-      :inside => "holds the plug"
-      :outside => "clear"
-      :undecided => "undecided"
-    }
-
-    lines.push("Boundary around {letters(boundary)}: {finding}")
-  }
-
-  lines.push(status(notebook, notebook.suspects()))
-  lines.join("\n")
-}
-
-fn reading_line(notebook: Notebook, index: Int) -> Text {
-  require notebook.readings.get(index) is some(some(_))
-
-  watts = notebook.readings[index] else panic("only belts that were read are listed")
-  "Meter on {belt_label(notebook.layout, index)}: {watts} W"
-}
-
-// It's given the suspects because finding them totals every boundary, and the reply to a boundary
-// has done that already.
-fn status(notebook: Notebook, suspects: Group) -> Text {
-  left = "Readings left: {notebook.readings_left()} of {notebook.allowance}."
-  if suspects.size() == 1 { return "{left} Only {letters(suspects)} is left to accuse." }
-  "{left} Suspects: {letters(suspects)}"
-}
-
-fn explain_mistake(mistake: Mistake, layout: Layout) -> Text {
-  match mistake {
-    :unknown_command => "That's not a command. Try: help"
-    :no_such_part(word) =>
-      "There's no part {quoted(word)}. They go from A to {letter(layout.part_count() - 1)}."
-    :no_such_belt(word) => "There's no belt {quoted(word)}. They go from 1 to {layout.belts.size}."
-    :usage(verb) => "Write it like this: {verb.usage}"
-  }
-}
-
-fn quoted(word: Str) -> Text { "\"{printf.replace_control_chars(word)}\"" }
-
-fn explain_refusal(refusal: Refusal) -> Text {
-  require if refusal is :out_of_reach(index) | :never_read(index) { index < max_belts }
-
-  match refusal {
-    :out_of_reach(index) =>
-      "Belt {index + 1} is caged, out of your meter's reach. Nothing was read."
-    :never_read(index) =>
-      "You haven't read belt {index + 1}, so you can't cite it. Nobody was accused."
-    :too_few_readings(_, 0) => "Your meter is spent. You can still draw boundaries, and accuse."
-    :too_few_readings(needed, left) =>
-      "That takes {needed} readings, and you have {left}. Nothing was read."
-    :already_rehearsed => "You've had your rehearsal for this case."
   }
 }

@@ -1,7 +1,8 @@
 import random
 import ./blueprint { Level }
-import ./mystery { Mystery }
+import ./layout { letter }
 import ./player { draw_some_of_argument, new_game, say }
+import ./sheet { letters }
 
 table Slip   | line: Str              | answer: Str {
   gibberish  | "xyzzy"                | "That's not a command. Try: help"
@@ -208,7 +209,7 @@ test "two plugs look the same until a reading tells them apart" (level: Level, s
   set_time_limit(120s)
   (one, other) = twin_cases(level, seed)
   var game = Game.new(one), twin = Game.new(other)
-  expect opening(game.notebook) == opening(twin.notebook)
+  expect report.opening(game.notebook) == report.opening(twin.notebook)
 
   layout = one.machine.layout
   is_alike = List.filled_by(layout.belts.size, index => {

@@ -5,7 +5,9 @@ import ./blueprint { Level }
 import ./command
 import ./ending
 import ./game { Game, Ruling }
+import ./help
 import ./mystery { Mystery }
+import ./report
 import ./score
 import ./session { Reply }
 
@@ -63,8 +65,8 @@ pub fn Tour.opening(self) -> Text {
   claim never panics
   claim terminates
 
-  heading = session.heading(level_at(@position), number_at(@first_number, @position))
-  "{heading} ({@position + 1} of {case_count})\n\n{session.opening(@game.notebook)}"
+  heading = report.heading(level_at(@position), number_at(@first_number, @position))
+  "{heading} ({@position + 1} of {case_count})\n\n{report.opening(@game.notebook)}"
 }
 
 // Returns none for a blank line. A reply only has `ends_game` if it ends the whole tour.
@@ -108,17 +110,12 @@ pub fn Tour.respond(edit self, line: Str) -> Reply? {
   match try typed {
     :score if @is_closed() => Reply { text: @tally() }
     :score => Reply { text: "{@tally()}\n{score.prospects(@game.notebook)}" }
-    :help => Reply { text: "{session.help()}\n\n{about_tour}" }
+    :help => Reply { text: help.for_a_tour() }
     :quit if @is_closed() => Reply { text: "You pack up your meter.", ends_game: true }
     :quit => session.farewell()
     :read(_) | :boundary(_) | :accuse(_, _) | :rehearse(_, _) | :map | :notes | :hint => @play(line)
   }
 }
-
-const about_tour = """
-  This tour has three cases, and their scores add up. After an accusation, type
-  next to go on. If you accuse an honest part, the tour ends there.
-  """
 
 fn Tour.go_on(edit self) -> Text {
   proved require not @is_over()

@@ -122,7 +122,7 @@ test "a tour is three cases as they'd go alone, and its total is their printed s
     mystery = Mystery.new(level, number)
     var alone = Game.new(mystery), verdict = ""
     heading = "FIND THE HIDDEN PLUG: case {number}, {level.name} ({at + 1} of 3)"
-    expect opening == "{heading}\n\n{session.opening(alone.notebook)}"
+    expect opening == "{heading}\n\n{report.opening(alone.notebook)}"
 
     for move in moves + [Move.accuse_cheat] {
       expect_farewell(tour, verdict)
