@@ -1,10 +1,9 @@
 // Turns a line that the player typed into a command.
 import ./group { Group }
-import ./layout { Layout, Part, letter, name }
+import ./layout { BeltIndexes, Layout, Part, letter, name }
 
-// Belts are given by their indexes.
 pub type Command =
-  | read(List<Int>)
+  | read(BeltIndexes)
   | boundary(Group)
   | accuse(Part, Citation)
   | rehearse(Part, Citation)
@@ -15,7 +14,7 @@ pub type Command =
   | help
   | quit
 
-pub type Citation = every_reading | belts(List<Int>)
+pub type Citation = every_reading | belts(BeltIndexes)
 
 pub type Mistake = unknown_command | no_such_part(Text) | no_such_belt(Text) | usage(Verb)
 

@@ -3,7 +3,7 @@ import ./detective { Lead, best_lead, is_fair }
 import ./evidence { argument, exposes, own_belts_convict }
 import ./forecast { always_wins, best_chance, never_wins }
 import ./group { Group }
-import ./layout { Layout, Part, Watts, max_belts }
+import ./layout { BeltIndex, BeltIndexes, Layout, Part, Watts }
 import ./ledger { Readings, agrees, can_still_read, could_be_caught, could_follow, is_overdrawn }
 import ./machine { Machine }
 import ./notebook { Notebook }
@@ -24,9 +24,7 @@ pub type Hint =
   | lost
 
 // A boundary to draw, and the belts to read for it.
-pub data Step { boundary: Group, belts: List<Int> } where every index in belts { index < max_belts }
-
-pub type BeltIndex = Int where 0 <= it < max_belts
+pub data Step { boundary: Group, belts: BeltIndexes }
 
 // The notebook comes from a case that could have been set.
 pub spec fn is_in_play(notebook: Notebook) -> Bool {

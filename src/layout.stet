@@ -20,6 +20,10 @@ pub type Part = Int where 0 <= it < max_parts
 pub type Watts = Int where 0 <= it <= max_watts
 pub type Loss = Int where 1 <= it <= 9
 
+// These limits only show that a belt's number can't overflow.
+pub type BeltIndex = Int where 0 <= it < max_belts
+pub type BeltIndexes = List<Int> where every index in it { index < max_belts }
+
 // Power only ever goes from `from` to `to`. A caged belt can't be reached with the meter.
 pub data Belt { from: Part, to: Part, is_caged: Bool = false }
 

@@ -1,6 +1,6 @@
 // What an accusation is worth.
 import ./evidence { fewest_to_convict, is_enough, is_selection }
-import ./layout { Part, max_belts }
+import ./layout { BeltIndexes, Part }
 import ./notebook { Notebook }
 import ./sheet { numbers }
 
@@ -14,9 +14,7 @@ const least_for_a_proof = 10
 pub data Marks { spare_readings: Size, extra_citations: Size, hints: Size }
 
 // `fewest` lists the fewest of the belts that were read that would have proved the case.
-pub type Scorecard = unproved | proved(marks: Marks, fewest: Belts)
-
-type Belts = List<Int> where every index in it { index < max_belts }
+pub type Scorecard = unproved | proved(marks: Marks, fewest: BeltIndexes)
 
 fn Marks.new(notebook: Notebook, extra_citations: Size) -> Marks {
   require notebook.readings_left() >= 0
