@@ -12,6 +12,7 @@ pub type Command =
   | score
   | hint
   | help
+  | next
   | quit
 
 pub type Citation = every_reading | belts(BeltIndexes)
@@ -29,12 +30,13 @@ pub table Verb | short: Str? | usage: Str {
   score        | none        | "score"
   hint         | none        | "hint"
   help         | "?"         | "help"
+  next         | none        | "next"
   quit         | none        | "quit"
 }
 
 // Returns none for a blank line.
 pub fn parse(line: Str, layout: Layout) -> Command? {
-  tidied = tidy(line)
+  tidied = line.lower_ascii().replace(",", " ")
   words = tidied.words().list()
   first = try words.first()
   verb = Verb.all.first_where(known => known.name == first or known.short == first)
@@ -56,15 +58,13 @@ pub fn parse(line: Str, layout: Layout) -> Command? {
     (:score, []) => :score
     (:hint, []) => :hint
     (:help, _) => :help
+    (:next, []) => :next
+    // A case on its own has no `next`, so a slip doesn't show how to write one.
+    (:next, _) => fail Mistake.unknown_command
     (:quit, []) => :quit
     else => fail Mistake.usage(verb)
   }
 }
-
-// `next` is only a command in a tour, so `parse` doesn't know it.
-pub fn is_next(line: Str) -> Bool { tidy(line).trim() == "next" }
-
-fn tidy(line: Str) -> Text { line.lower_ascii().replace(",", " ") }
 
 fn parse_citation(words: [Str], layout: Layout) -> Citation {
   if words is ["all"] { :every_reading } else { :belts(parse_belts(words, layout)) }

@@ -22,6 +22,9 @@ test parsed {
   "notes"              => :notes
   "Score"              => :score
   "help read"          => :help
+  "n"                  => :notes
+  "next"               => :next
+  " Next,\t"           => :next
   "QUIT"               => :quit
 }
 
@@ -38,7 +41,7 @@ test "a part has to be one on the map" {
 }
 
 test "a slip doesn't end the game" {
-  expect parsed(each("a b 1", "q", "dance")) fails :unknown_command
+  expect parsed(each("a b 1", "q", "dance", "next case")) fails :unknown_command
   expect parsed(each("accuse", "accuse b")) fails :usage(:accuse)
   expect parsed(each("rehearse", "rehearse b")) fails :usage(:rehearse)
   expect parsed(each("accuse b all 1", "rehearse b all 1")) fails Mistake.no_such_belt("all")
@@ -70,12 +73,4 @@ test "a boundary is read as if \"and\" hadn't been typed" (level: Level, words: 
   layout = blueprint.design(level, edit rng)
   expect boundary_outcome(words, layout)
     == boundary_outcome(words.filter(word => not word.is_skipped), layout)
-}
-
-test is_next {
-  "next"      => true
-  " Next,\t"  => true
-  "n"         => false
-  "next case" => false
-  ""          => false
 }

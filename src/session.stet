@@ -17,6 +17,8 @@ import ./score
 // `ruling` is the one that the text announces, if the line was an accusation.
 pub data Reply { text: Text, ends_game: Bool = false, ruling: Ruling? = none }
 
+pub const farewell = "You pack up your meter."
+
 // Returns none for a blank line.
 pub fn respond(edit game: Game, line: Str) -> Reply? {
   // Nothing that's typed can crash the game, or hang it.
@@ -61,12 +63,10 @@ fn carry_out(edit game: Game, typed: Command) -> Reply {
     :score => Reply { text: score.prospects(game.notebook) }
     :hint => Reply { text: game.take_hint() }
     :help => Reply { text: help.for_a_case() }
-    :quit => farewell()
+    // It's only a command in a tour, which answers it itself.
+    :next => Reply { text: explain_mistake(:unknown_command, game.notebook.layout) }
+    :quit => Reply { text: "{farewell} The wheels keep turning.", ends_game: true }
   }
-}
-
-pub fn farewell() -> Reply {
-  Reply { text: "You pack up your meter. The wheels keep turning.", ends_game: true }
 }
 
 fn read(edit game: Game, belts: [Int]) -> Text {

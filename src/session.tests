@@ -6,6 +6,7 @@ import ./sheet { letters }
 
 table Slip   | line: Str              | answer: Str {
   gibberish  | "xyzzy"                | "That's not a command. Try: help"
+  no_tour    | "next"                 | "That's not a command. Try: help"
   bare_verb  | "read"                 | "Write it like this: read BELT..."
   wrong_belt | "read 1 16"            | "There's no belt \"16\". They go from 1 to 15."
   wrong_part | "b am"                 | "There's no part \"am\". They go from A to L."

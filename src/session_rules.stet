@@ -26,7 +26,7 @@ pub spec fn does_its_job(before: Game, typed: Command, after: Game, reply: Reply
       and (before.notebook.has_rehearsed or foretells_ruling(before, part, citation, reply.text))
     :hint => counts_hint(before.notebook, after.notebook, reply)
       and reply.text == hint.choose(before.notebook).wording()
-    :map | :notes | :score | :help | :quit => identical(after, before)
+    :map | :notes | :score | :help | :next | :quit => identical(after, before)
   }
 }
 

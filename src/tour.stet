@@ -2,8 +2,9 @@
 part proofs/tour
 
 import ./blueprint { Level }
-import ./command
+import ./command { Command }
 import ./ending
+import ./explain { explain_mistake }
 import ./game { Game, Ruling }
 import ./help
 import ./mystery { Mystery }
@@ -76,6 +77,8 @@ pub fn Tour.respond(edit self, line: Str) -> Reply? {
   claim terminates
   claim @first_number == old @first_number
 
+  spec floor = (old @game).notebook.layout
+
   // The rulings that count are just those that were announced, and the total is their scores.
   claim match result?.ruling {
     some(ruling) => identical(@rulings, old @rulings + [ruling])
@@ -86,7 +89,7 @@ pub fn Tour.respond(edit self, line: Str) -> Reply? {
   // Once a case has its ruling, all that can change is that `next` starts the following one afresh.
   claim if (old @rulings).size == old @position {
     @position == old @position
-  } else if command.is_next(line) {
+  } else if command.parse(line, floor) returns some(:next) {
     @position == old @position + 1
       and identical(@game, Game.new(mystery_at(@first_number, @position)))
   } else {
@@ -94,7 +97,7 @@ pub fn Tour.respond(edit self, line: Str) -> Reply? {
   }
 
   // A rehearsal never enters the tally, or ends the tour.
-  claim if command.parse(line, (old @game).notebook.layout) returns some(:rehearse(_, _)) {
+  claim if command.parse(line, floor) returns some(:rehearse(_, _)) {
     identical(@rulings, old @rulings) and result?.ends_game != true
   }
 
@@ -102,37 +105,57 @@ pub fn Tour.respond(edit self, line: Str) -> Reply? {
   claim (result?.ends_game == true)
     == (@rulings.size == 3
       or (any ruling in @rulings { ruling.verdict == :wrong })
-      or (not command.is_next(line)
-        and command.parse(line, (old @game).notebook.layout) returns some(:quit)))
+      or command.parse(line, floor) returns some(:quit))
 
-  if command.is_next(line) { return Reply { text: @go_on() } }
-  typed = command.parse(line, @game.notebook.layout) catch _ { return @play(line) }
+  if @is_closed() { @respond_when_closed(line) } else { @respond_when_open(line) }
+}
+
+// A closed case allows just four commands.
+fn Tour.respond_when_closed(edit self, line: Str) -> Reply? {
+  proved require @is_closed(), not @is_over()
+
+  refusal = "This case is closed. Type next, score or quit."
+  typed = command.parse(line, @game.notebook.layout) catch _ { return Reply { text: refusal } }
   match try typed {
-    :score if @is_closed() => Reply { text: @tally() }
-    :score => Reply { text: "{@tally()}\n{score.prospects(@game.notebook)}" }
+    :next => Reply { text: @open_next_case() }
+    :score => Reply { text: @tally() }
     :help => Reply { text: help.for_a_tour() }
-    :quit if @is_closed() => Reply { text: "You pack up your meter.", ends_game: true }
-    :quit => session.farewell()
-    :read(_) | :boundary(_) | :accuse(_, _) | :rehearse(_, _) | :map | :notes | :hint => @play(line)
+    :quit => Reply { text: session.farewell, ends_game: true }
+    :read(_) | :boundary(_) | :accuse(_, _) | :rehearse(_, _) | :map | :notes | :hint => Reply {
+      text: refusal,
+    }
   }
 }
 
-fn Tour.go_on(edit self) -> Text {
-  proved require not @is_over()
+fn Tour.open_next_case(edit self) -> Text {
+  proved require @is_closed(), not @is_over()
 
-  if not @is_closed() { return "Accuse a part first." }
   @position += 1
   @game = Game.new(mystery_at(@first_number, @position))
   @opening()
 }
 
-// Passes the line to the current case, if that's open.
-fn Tour.play(edit self, line: Str) -> Reply? {
-  if @is_closed() {
-    return Reply { text: "This case is closed. Type next, score or quit." }
+// An open case gets every command but those that are about the tour.
+fn Tour.respond_when_open(edit self, line: Str) -> Reply? {
+  proved require not @is_closed()
+
+  parsed = command.parse(line, @game.notebook.layout) catch mistake {
+    return Reply { text: explain_mistake(mistake, @game.notebook.layout) }
   }
 
-  reply = try session.respond(edit @game, line)
+  match try parsed {
+    :next => Reply { text: "Accuse a part first." }
+    :score => Reply { text: "{@tally()}\n{score.prospects(@game.notebook)}" }
+    :help => Reply { text: help.for_a_tour() }
+    typed => @play(typed)
+  }
+}
+
+// A ruling closes the case.
+fn Tour.play(edit self, typed: Command) -> Reply {
+  proved require not @is_closed()
+
+  reply = session.obey(edit @game, typed)
   ruling = reply.ruling else return reply
   @rulings.push(ruling)
   if @is_over() { return reply }

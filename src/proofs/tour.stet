@@ -6,17 +6,15 @@ part of tour
 pub fn plays_as_alone(edit tour: Tour, line: Str) -> ProofOnly<Bool> fails nothing {
   claim result
 
-  if tour.is_over() or tour.rulings.size > tour.position or command.is_next(line) {
-    return proof_only(true)
-  }
+  if tour.is_over() or tour.rulings.size > tour.position { return proof_only(true) }
 
   var alone = copy tour.game
   is_about_tour =
-    (command.parse(line, alone.notebook.layout) catch _ { none }) is some(:score | :help)
+    (command.parse(line, alone.notebook.layout) catch _ { none }) is some(:next | :score | :help)
   reply = tour.respond(line)
   reply_alone = session.respond(edit alone, line)
 
-  // A tour adds to the text of `score`, `help` and a ruling.
+  // A tour answers `next` itself, and adds to the text of `score`, `help` and a ruling.
   proof_only(
     identical(tour.game, alone)
       and identical(reply?.ruling, reply_alone?.ruling)
