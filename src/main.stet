@@ -5,7 +5,7 @@ import ./blueprint { Level }
 import ./game { Game }
 import ./mystery { Mystery }
 import ./report
-import ./session
+import ./session { Reply }
 import ./tour { Tour }
 
 // Find the part of a perpetual motion machine that's secretly wired to the wall.
@@ -20,36 +20,28 @@ Options is cli.Cli { level as "-l --level", case as "-c --case N" }
 // Any u32 is a case, but one that's picked for the player should be easy to pass on.
 const highest_random_case = 99_999
 
-// Plays until the accusation, `quit` or the end of the input.
-fn play(level: Level, number: u32) {
-  var game = Game.new(Mystery.new(level, number))
-  Console.print("{report.heading(level, number)}\n")
-  Console.print("{report.opening(game.notebook)}\n")
-
+// Answers each line, until a reply ends the game or the input runs out.
+fn converse(respond: fn(Str) -> Reply?) {
   var input = io.stdin()
   while input.read_line() is some(line) {
-    reply = session.respond(edit game, line.utf8_lossy()) else continue
+    reply = respond(line.utf8_lossy()) else continue
     Console.print("{reply.text}\n")
     if reply.ends_game { break }
   }
+}
 
+fn play(level: Level, number: u32) {
+  var game = Game.new(Mystery.new(level, number))
+  Console.print("{report.heading(level, number)}\n\n{report.opening(game.notebook)}\n")
+  converse(line => session.respond(edit game, line))
   Console.print("To play this case again: --level {level.name} --case {number}")
 }
 
-// Plays until the tour's last accusation, `quit` or the end of the input.
 fn play_tour(first_number: u32) {
   var tour = Tour.new(first_number)
   Console.print("{tour.opening()}\n")
-
-  var input = io.stdin()
-  while input.read_line() is some(line) {
-    reply = tour.respond(line.utf8_lossy()) else continue
-    Console.print("{reply.text}\n")
-    if reply.ends_game { break }
-  }
-
-  Console.print("{tour.closing()}\n")
-  Console.print("To play this tour again: --tour --case {first_number}")
+  converse(line => tour.respond(line))
+  Console.print("{tour.closing()}\n\nTo play this tour again: --tour --case {first_number}")
 }
 
 fn main() -> u8 {
