@@ -6,7 +6,7 @@ import ./game { Verdict }
 import ./group { Group }
 import ./help
 import ./notebook { Notebook }
-import ./sheet { belt_label, letters, write_up, write_up_among }
+import ./sheet { belt_label, letters, write_up }
 
 pub fn heading(level: Level, number: u32) -> Text {
   "FIND THE HIDDEN PLUG: case {number}, {level.name}"
@@ -30,7 +30,7 @@ pub fn opening(notebook: Notebook) -> Text {
     """
 }
 
-// Also writes up each boundary that the new readings decide.
+// Also writes up each boundary that the new readings decide, by its own figures.
 pub fn new_readings(before: Notebook, after: Notebook, belts: [Int]) -> Text {
   var lines = belts.map(index => {
     reading_line(after, index) + if before.readings[index] is none { "" } else { " (already read)" }
@@ -48,7 +48,7 @@ pub fn new_readings(before: Notebook, after: Notebook, belts: [Int]) -> Text {
 
 pub fn new_boundary(notebook: Notebook, group: Group) -> Text {
   suspects = notebook.suspects()
-  books = write_up_among(notebook.layout, notebook.readings, group, suspects)
+  books = write_up(notebook.layout, notebook.readings, group, suspects)
   "{books}\n{status(notebook, suspects)}"
 }
 

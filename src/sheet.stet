@@ -21,31 +21,9 @@ pub fn belt_label(layout: Layout, index: Int) -> Text {
   "belt {index + 1}, {letter(belt.from)} to {letter(belt.to)}"
 }
 
-// The boundary's figures, and what they show by themselves.
-pub fn write_up(layout: Layout, readings: Readings, group: Group) -> Text {
-  require readings.size == layout.belts.size
-
-  "{figures(layout, readings, group)}\n{own_conclusion(layout, readings, group)}"
-}
-
-// The same, for a boundary that's drawn among others, which have cleared all but the `suspects`.
-// They may show what its own figures leave undecided.
-pub fn write_up_among(layout: Layout, readings: Readings, group: Group, suspects: Group) -> Text {
-  require readings.size == layout.belts.size
-
-  splits_suspects = group.overlaps(suspects) and not group.contains(suspects)
-  if splits_suspects or finding(layout, readings, group) != :undecided {
-    return write_up(layout, readings, group)
-  }
-
-  side = if group.overlaps(suspects) { "inside" } else { "outside" }
-  """
-    {figures(layout, readings, group)}
-    Undecided, but your other boundaries show that the plug is {side}.
-    """
-}
-
-fn figures(layout: Layout, readings: Readings, group: Group) -> Text {
+// The boundary's figures, and what they show. If it's drawn among other boundaries, `suspects` are
+// the parts that those leave, which may show what its own figures can't.
+pub fn write_up(layout: Layout, readings: Readings, group: Group, suspects: Group? = none) -> Text {
   require readings.size == layout.belts.size
 
   var lines: List<Text> = ["Boundary around {letters(group)}"]
@@ -58,30 +36,25 @@ fn figures(layout: Layout, readings: Readings, group: Group) -> Text {
   }
 
   lines.push(row("lost  as posted", "{losses_inside(layout, group)} W"))
-  so_far = if unread_across(layout, readings, group).is_empty() { "" } else { ", so far" }
-  lines.push(row("out + lost - in{so_far}", "{unexplained(layout, readings, group)} W"))
-  lines.join("\n")
-}
-
-fn own_conclusion(layout: Layout, readings: Readings, group: Group) -> Text {
-  require readings.size == layout.belts.size
-
-  unread = unread_across(layout, readings, group)
+  unread = layout.belts_where((index, belt) => crosses(belt, group) and readings[index] is none)
   total = unexplained(layout, readings, group)
-  match finding(layout, readings, group) {
+  lines.push(
+    row(if unread.is_empty() { "out + lost - in" } else { "out + lost - in, so far" }, "{total} W")
+  )
+  lines.push(match finding(layout, readings, group) {
     :inside if unread.is_empty() => "{total} W come from nowhere. The plug is inside."
     :inside => "At least {total} W come from nowhere, whatever else goes out. The plug is inside."
     :outside if unread.is_empty() => "The books balance. The plug is outside."
     :outside => "At most {total} W come from nowhere, but the plug supplies {layout.losses.sum()} W. It's outside."
+    :undecided if suspects is some(left) and not group.overlaps(left) =>
+      "Undecided, but your other boundaries show that the plug is outside."
+    :undecided if suspects is some(left) and group.contains(left) =>
+      "Undecided, but your other boundaries show that the plug is inside."
     :undecided if could_be_decided(layout, readings, group) => what_is_missing(layout, unread)
     :undecided => "Undecided, and caged belts will keep it so. Try another boundary."
-  }
-}
+  })
 
-fn unread_across(layout: Layout, readings: Readings, group: Group) -> List<Int> {
-  require readings.size == layout.belts.size
-
-  layout.belts_where((index, belt) => crosses(belt, group) and readings[index] is none)
+  lines.join("\n")
 }
 
 fn what_is_missing(layout: Layout, unread: [Int]) -> Text {

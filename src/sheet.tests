@@ -6,7 +6,7 @@ import ./machine { Machine }
 import ./samples { sample_layout, sample_readings }
 
 fn sample_sheet(parts: [Part], belts: [Int]) -> Text {
-  write_up_among(sample_layout(), sample_readings(belts), Group.of(parts), Group.whole(6))
+  write_up(sample_layout(), sample_readings(belts), Group.of(parts), Group.whole(6))
 }
 
 test "a closed boundary lists its belts and balances" {
@@ -34,12 +34,8 @@ test "an open boundary says which belts are missing" {
 
 test "a boundary that only a cage keeps open says so" {
   // This is the sample with 20 W more going round A, B, E and D.
-  sheet = write_up_among(
-    sample_layout(),
-    [29, none, 16, none, none, none, none],
-    Group.of([1]),
-    Group.whole(6),
-  )
+  sheet =
+    write_up(sample_layout(), [29, none, 16, none, none, none, none], Group.of([1]), Group.whole(6))
   expect sheet.ends_with("Undecided, and caged belts will keep it so. Try another boundary.")
 }
 
@@ -89,7 +85,7 @@ test "an undecided boundary asks for readings exactly when they could decide it"
       crosses(belt, group) and not belt.is_caged and not taken.has(index)
     })
 
-    sheet = write_up_among(layout, readings, group, layout.whole())
+    sheet = write_up(layout, readings, group, layout.whole())
     (_, asked_for) = sheet.cut_text(": read ")
     if could_decide(layout, readings, group, untried) {
       expect asked_for == numbers(untried)
