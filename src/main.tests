@@ -142,6 +142,7 @@ table Sitting        | options: Str               | input: Str {
   checking_hint      | "--case 21"                | "read 2 5 7 11 12 14\nboundary A B C G\nhint\nboundary A\nread 1\nhint\n"
   gambling_hint      | "--case 61"                | "read 1 7 9 10 14 15\nboundary B C D G H\nhint\nscore\n"
   unfinished_tour    | "--tour --case 6"          | "read 4 5 6 7 8\naccuse E 5 7 8\nnext\nread 4 5 6\naccuse D 4 6\n"
+  readme_example     | "--level easy --case 6"    | "boundary F G H I\nread 4 6 7 8\nread 5\nboundary E\naccuse E 5 7 8\n"
 }
 
 const transcripts = embed "transcripts/"
