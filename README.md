@@ -131,8 +131,8 @@ Stet's prover checks these promises for every case, and for anything that you ty
   boundary never clears the cheat or blames a group of honest parts.
 - **You can win without luck.** From the start of any case, a plan that sees only the map and its own
   readings proves it, within your allowance and without a caged belt.
-- **The verdict is fair.** Accusations, rehearsals and points follow the rules above, and an honest part
-  is never convicted. A line that isn't understood costs you nothing.
+- **The verdict is fair.** Your verdict, a rehearsal's and your points are worked out by the rules above.
+  An honest part is never convicted. A line that isn't understood costs you nothing.
 - **The plug stays secret.** Until you accuse, a case's replies depend on where the plug is only through
   your readings. This doesn't cover how long a reply takes, or the text that a tour adds.
 - **Two hints are certain.** After "One reading will settle it", that reading proves the case. After

@@ -1,8 +1,6 @@
 // What each command has to do, and to leave alone. These are only for claims, so they don't share
-// the helpers of the code that they check.
+// the helpers of the code that they check. A command takes the game from `before` to `after`.
 part of session
-
-// In each of these, a command took the game from `before` to `after`, and got the reply.
 
 // It's still the same case, and any ruling is on that case.
 pub spec fn stays_on_case(before: Game, after: Game, reply: Reply) -> Bool {

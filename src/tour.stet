@@ -114,16 +114,14 @@ pub fn Tour.respond(edit self, line: Str) -> Reply? {
 fn Tour.respond_when_closed(edit self, line: Str) -> Reply? {
   proved require @is_closed(), not @is_over()
 
-  refusal = "This case is closed. Type next, score or quit."
-  typed = command.parse(line, @game.notebook.layout) catch _ { return Reply { text: refusal } }
+  refusal = Reply { text: "This case is closed. Type next, score or quit." }
+  typed = command.parse(line, @game.notebook.layout) catch _ { return refusal }
   match try typed {
     :next => Reply { text: @open_next_case() }
     :score => Reply { text: @tally() }
     :help => Reply { text: help.for_a_tour() }
     :quit => Reply { text: session.farewell, ends_game: true }
-    :read(_) | :boundary(_) | :accuse(_, _) | :rehearse(_, _) | :map | :notes | :hint => Reply {
-      text: refusal,
-    }
+    :read(_) | :boundary(_) | :accuse(_, _) | :rehearse(_, _) | :map | :notes | :hint => refusal
   }
 }
 
