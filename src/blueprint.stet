@@ -69,7 +69,6 @@ fn one_way_grid(level: Level, edit rng: Rng) -> List<Belt> {
   part_count = level.columns * level.rows
   var pairs = neighbors(level)
   rng.shuffle(edit pairs)
-  prove is_grid(level, pairs)
   var belts = both_ways(level, pairs)
   for done, pair in pairs {
     invariant is_working(belts, part_count)
@@ -147,6 +146,7 @@ fn both_ways(level: Level, pairs: [Belt]) -> List<Belt> {
   prove every group: Group {
     if is_trap(belts, group) { is_all_or_none(group, level.columns * level.rows) }
   } by {
+    // Neighbors are joined both ways, so a trap that has one of them has the other.
     prove every belt: Belt {
       if is_in_grid(level, belt) { belts.has(belt) and belts.has(reversed(belt)) }
     }

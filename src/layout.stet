@@ -84,10 +84,6 @@ pub fn Layout.belts_where(self, is_wanted: pure fn(Int, Belt) -> Bool) -> List<I
 
   var indexes = List<Int>()
   for index, belt in @belts {
-    invariant every done: Int {
-      indexes.has(done) == (0 <= done < index and is_wanted(done, @belts[done]))
-    }
-
     if is_wanted(index, belt) { indexes.push(index) }
   }
 

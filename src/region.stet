@@ -88,6 +88,7 @@ pub fn regions_in(scene: Group, unread: [Belt], cages: [Belt]) -> List<Group> {
 
   var regions = List<Group>()
   for bits in 0..is_found.size {
+    // The list has just the regions that come before these bits.
     invariant every group: Group {
       regions.has(group)
         == (group.bits < bits and scene.contains(group) and is_region(unread, cages, group))

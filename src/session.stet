@@ -47,7 +47,7 @@ pub fn obey(edit game: Game, typed: Command) -> Reply {
   claim terminates
   claim stays_on_case(old game, game, result)
   claim ends_rightly(typed, result)
-  claim does_its_job(old game, typed, game, result) by { cases typed }
+  claim does_its_job(old game, typed, game, result)
 
   carry_out(edit game, typed) catch refusal { Reply { text: explain_refusal(refusal) } }
 }

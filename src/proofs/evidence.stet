@@ -30,6 +30,7 @@ pub proof fn stays_cleared(machine: Machine, before: Readings, after: Readings, 
   require every index, reading in before { reading is none or after.get(index) is some(some(_)) }
   claim if is_cleared(machine.layout, before, part) { is_cleared(machine.layout, after, part) }
 
+  // The group that cleared the part is still overdrawn.
   prove every group: Group {
     if is_overdrawn(machine.layout, before, group) { is_overdrawn(machine.layout, after, group) }
   }
@@ -63,7 +64,6 @@ pub proof fn nothing_else_helps(machine: Machine, readings: Readings, scene: Gro
     spec inner = group.intersection(scene)
     overdrawn_group_has_plug(machine, others, group)
     hides_no_more(machine, others, group, readings, inner)
-    prove inner.bits <= group.bits and not inner.has(part)
   }
 }
 

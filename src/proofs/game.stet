@@ -12,7 +12,6 @@ pub fn solution_wins(mystery: Mystery) -> Bool {
   proof no_more_than_listed(mystery.solution, game.notebook.readings.size)
   game.read(mystery.solution)
   ruling = game.accuse(mystery.machine.plug, mystery.solution)
-  prove ruling.evidence == mystery.machine.meter(mystery.solution)
   ruling.verdict == :proved
 }
 
